@@ -1,0 +1,20 @@
+# Notes
+
+## Open questions
+- **Are cells with two sides, or corners with two cells, wanted?** They make degenerate tilings of
+  the sphere, in which two cells share several edges. For now both numbers have to be at least 3.
+- **Does "ring by ring" mean that a step has to grow a whole ring?** It's taken to mean that no cell
+  is grown before the cells between it and the origin. Whole rings are grown only when they're
+  asked for, since otherwise 30 steps among seven-sided cells would need trillions of them.
+- **How do the sphere and the plane go on a disk?** The spec doesn't say. Each is shown whole, so
+  the plane looks as it would through a fisheye lens.
+
+## Rules that always hold
+1. If I cross an edge and cross back, I'm in the cell that I left, and a cell's neighbors never change.
+2. Every finished corner has exactly the number of cells that I asked for.
+3. One place is one cell, however I get there and however far out it is. No floating-point number
+   has a say in that.
+4. A sphere closes up and stops growing. The other tilings never close.
+5. What I attach to a cell stays on that cell until I change it.
+6. A ring holds just the cells at that distance, and no route is shorter than the one I'm given.
+7. Outlines lie on the disk and meet their neighbors' outlines, whichever cell is in the middle.
