@@ -1,9 +1,51 @@
 // Regular tilings of the sphere, the plane and the hyperbolic plane.
+//
+// A tiling starts as one cell, and grows as it's explored. So the methods that may reach a new cell
+// take `edit self`. Growth never changes what's already there.
 
 pub module
 
+import ./core/grid { Grid }
+import ./core/mesh
 import ./core/shape
 
+pub type Cell = mesh.Cell
 pub type Geometry = shape.Geometry
 pub type InvalidShape = shape.InvalidShape
 pub type Shape = shape.Shape
+pub type Side = mesh.Side
+
+// The cell that every tiling starts from.
+pub const origin: Cell = mesh.origin
+
+pub type Tiling { grid: Grid }
+
+// Starts a tiling whose cells have `sides` sides, and meet `meeting` to a corner.
+pub fn Tiling.new(sides: Int, meeting: Int) -> Tiling fails InvalidShape {
+  Tiling { grid: Grid(Shape(sides, meeting)) }
+}
+
+pub fn Tiling.shape(self) -> Shape { @grid.shape }
+
+pub fn Tiling.geometry(self) -> Geometry { @grid.shape.geometry() }
+
+// Returns the number of cells that have been grown so far.
+pub fn Tiling.size(self) -> Size { @grid.mesh.size }
+
+// Crosses an edge, and returns that edge as the cell beyond it sees it. Crossing that leads back.
+pub fn Tiling.cross(edit self, side: Side) -> Side { @grid.cross(side) }
+
+// Returns the side that's `edges` further counterclockwise in the same cell, or clockwise if that's
+// negative.
+pub fn Tiling.turned(self, side: Side, edges: Int) -> Side { @grid.mesh.turned(side, edges) }
+
+// Returns the cell across an edge, which is a number from 0 up to one less than the number of
+// sides.
+pub fn Tiling.neighbor(edit self, cell: Cell, edge: Int) -> Cell {
+  @cross(Side { cell, edge }).cell
+}
+
+// Returns a cell's neighbors in the order of its edges, which is counterclockwise.
+pub fn Tiling.neighbors(edit self, cell: Cell) -> List<Cell> {
+  List.filled_by(@shape().sides, edge => @neighbor(cell, edge))
+}

@@ -81,3 +81,13 @@ pub fn Mesh.resume(self, walk: Walk) -> Walk {
 
   Walk { ..walk, at, steps }
 }
+
+// Counts the cells around one of a side's corners, or returns none if that corner isn't finished.
+pub fn Mesh.cells_around(self, side: Side, turn: Turn) -> Int? {
+  var at = side, count = 0
+  loop {
+    at = try @twin(@turned(at, turn.step))
+    count += 1
+    if at == side { return count }
+  }
+}
