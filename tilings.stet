@@ -18,11 +18,13 @@ pub type Side = mesh.Side
 // The cell that every tiling starts from.
 pub const origin: Cell = mesh.origin
 
-pub type Tiling { grid: Grid }
+// Any cell can hold a T. A method that's given a cell or an edge that this tiling doesn't have
+// panics.
+pub type Tiling<T: Owned = ()> { grid: Grid, attached: Map<Cell, T> }
 
 // Starts a tiling whose cells have `sides` sides, and meet `meeting` to a corner.
-pub fn Tiling.new(sides: Int, meeting: Int) -> Tiling fails InvalidShape {
-  Tiling { grid: Grid(Shape(sides, meeting)) }
+pub fn Tiling.new(sides: Int, meeting: Int) -> Tiling<T> fails InvalidShape {
+  Tiling { grid: Grid(Shape(sides, meeting)), attached: Map() }
 }
 
 pub fn Tiling.shape(self) -> Shape { @grid.shape }
@@ -31,6 +33,35 @@ pub fn Tiling.geometry(self) -> Geometry { @grid.shape.geometry() }
 
 // Returns the number of cells that have been grown so far.
 pub fn Tiling.size(self) -> Size { @grid.mesh.size }
+
+// Says whether this tiling has a cell with that number. It can't tell which tiling a cell came
+// from.
+pub fn Tiling.has(self, cell: Cell) -> Bool { cell.number < @size() }
+
+// Returns what's attached to a cell. It's the value itself and not a copy, so
+// `if edit tiling.get(cell) is some(value)` can change it in place.
+pub fn Tiling.get(self, cell: Cell) -> edit T? {
+  require @has(cell)
+
+  @attached.get(cell)
+}
+
+// Attaches a value to a cell, in place of any that it had.
+pub fn Tiling.set(edit self, cell: Cell, take value: T) {
+  require @has(cell)
+
+  @attached[cell] = value
+}
+
+// Takes a cell's value off it, and returns that value. The cell itself stays.
+pub fn Tiling.remove(edit self, cell: Cell) -> T? {
+  require @has(cell)
+
+  @attached.swap_remove(cell)
+}
+
+// Returns the cells that have a value, in the order that they were grown.
+pub fn Tiling.occupied(self) -> List<Cell> { @attached.keys().sorted() }
 
 // Crosses an edge, and returns that edge as the cell beyond it sees it. Crossing that leads back.
 pub fn Tiling.cross(edit self, side: Side) -> Side { @grid.cross(side) }

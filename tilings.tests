@@ -56,3 +56,17 @@ test "one step can need a chain of cells that's too long for recursion" {
   _ = tiling.cross(tiling.turned(side, 1))
   expect tiling.size() == 200_002
 }
+
+test "a value stays on its cell as the tiling grows, and is found from another direction" {
+  var tiling = Tiling<List<Text>>(7, 3)
+  cave = tiling.neighbor(origin, 1)
+  tiling.set(cave, ["gold"])
+  tiling.set(origin, [])
+
+  beside = tiling.cross(Side { cell: origin, edge: 0 })
+  again = tiling.cross(tiling.turned(beside, -1)).cell
+  if edit tiling.get(again) is some(items) { items.push("torch") }
+  expect tiling.get(beside.cell) is none and tiling.occupied() == [origin, cave]
+  expect tiling.remove(cave) == ["gold", "torch"]
+  expect tiling.remove(cave) is none and tiling.occupied() == [origin]
+}
