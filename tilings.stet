@@ -7,6 +7,7 @@ pub module
 
 import ./core/grid { Grid }
 import ./core/mesh
+import ./core/rings
 import ./core/shape
 
 pub type Cell = mesh.Cell
@@ -79,4 +80,18 @@ pub fn Tiling.neighbor(edit self, cell: Cell, edge: Int) -> Cell {
 // Returns a cell's neighbors in the order of its edges, which is counterclockwise.
 pub fn Tiling.neighbors(edit self, cell: Cell) -> List<Cell> {
   List.filled_by(@shape().sides, edge => @neighbor(cell, edge))
+}
+
+// Returns the cells that are exactly `distance` steps from the center, in counterclockwise order.
+// In a hyperbolic tiling, their number grows exponentially with the distance.
+pub fn Tiling.ring(edit self, center: Cell, distance: Size) -> List<Cell> {
+  var found = @rings(center, distance)
+  if distance < found.size { found.remove(distance) } else { [] }
+}
+
+// Returns each ring from the center itself out to `radius`, or to the far side of a sphere.
+pub fn Tiling.rings(edit self, center: Cell, radius: Size) -> List<List<Cell>> {
+  require @has(center)
+
+  rings.around(edit @grid, center, radius).map(ring => ring.map(entrance => entrance.cell))
 }

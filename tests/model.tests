@@ -61,3 +61,21 @@ pub fn Model.step(self, side: Matrix, edges: Int) -> Matrix {
 
 // Names a side's cell by the rotation about its center, which is the same for all of its sides.
 pub fn Model.cell(self, side: Matrix) -> Matrix { side.times(@turn).times(side.inverse()) }
+
+// Returns the cells at each distance from the start, each as the turns of a walk that reaches it.
+pub fn Model.rings(self, radius: Int) -> List<List<List<u8>>> {
+  var found: List<(Matrix, List<u8>)> = [(start, [])], seen = Set.of([@cell(start)]), done = 0
+  while done < found.size and found[done].1.size < radius {
+    (side, turns) = copy found[done]
+    for edges in 0..@sides {
+      next = @step(side, edges)
+      if seen.add(@cell(next)) { found.push((next, turns + [u8(edges)])) }
+    }
+
+    done += 1
+  }
+
+  walks = found.map(((_, turns)) => turns)
+  longest = walks[walks.size - 1].size
+  List.filled_by(longest + 1, steps => walks.filter(turns => turns.size == steps))
+}

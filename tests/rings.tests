@@ -1,0 +1,62 @@
+import tilings { Cell, Side, Tiling, origin }
+import ./model { Model }
+import ./walks { wander }
+
+fn ring_sizes(sides: Int, meeting: Int, radius: Size) -> List<Int> {
+  var tiling = Tiling(sides, meeting)
+  tiling.rings(origin, radius).map(ring => ring.size)
+}
+
+test ring_sizes {
+  3, 3, 9 => [1, 3]
+  4, 3, 9 => [1, 4, 1]
+  3, 4, 9 => [1, 3, 3, 1]
+  5, 3, 9 => [1, 5, 5, 1]
+  3, 5, 9 => [1, 3, 6, 6, 3, 1]
+  3, 6, 4 => [1, 3, 6, 9, 12]
+  4, 4, 4 => [1, 4, 8, 12, 16]
+  6, 3, 4 => [1, 6, 12, 18, 24]
+  7, 3, 6 => [1, 7, 21, 56, 147, 385, 1008]
+  5, 4, 5 => [1, 5, 15, 40, 105, 275]
+  7, 3, 0 => [1]
+}
+
+test "rings around the origin grow no other cells" {
+  var tiling = Tiling(each(3..=7), each(3..=7))
+  expect tiling.rings(origin, 4).sum(ring => ring.size) == tiling.size()
+}
+
+test "a sphere has no rings beyond its far side" {
+  var cube = Tiling(4, 3)
+  expect cube.ring(origin, 2).size == 1 and cube.ring(origin, 3) == []
+  expect cube.ring(origin, 1 << 56) == [] and cube.size() == 6
+}
+
+test "a ring around any cell has just the cells at that distance" (turns: List<u8>) {
+  (sides, meeting) = (each(3..=7), each(3..=7))
+  var tiling = Tiling(sides, meeting)
+  center = wander(edit tiling, origin, turns)
+  rings = tiling.rings(center, 3)
+
+  expected = Model(sides, meeting).rings(3)
+  expect rings.size == expected.size
+  for distance, paths in expected {
+    cells = paths.map(path => wander(edit tiling, center, path))
+    expect rings[distance].sorted() == cells.sorted()
+  }
+}
+
+test "a ring goes counterclockwise" (turns: List<u8>) {
+  var tiling = Tiling(each(6..=8), 3)
+  center = wander(edit tiling, origin, turns)
+  expect tiling.ring(center, 1) == tiling.neighbors(center)
+
+  // With three at a corner, a ring is a chain, and the ring before it is on its left.
+  inner = tiling.ring(center, 2)
+  ring = tiling.ring(center, 3)
+  for i, cell in ring {
+    neighbors = tiling.neighbors(cell)
+    ahead = try neighbors.find(ring[(i + 1) % ring.size])
+    expect inner.has(neighbors[(ahead + 1) % neighbors.size])
+  }
+}
