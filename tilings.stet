@@ -8,11 +8,13 @@ pub module
 import ./core/grid { Grid }
 import ./core/mesh
 import ./core/rings
+import ./core/routes
 import ./core/shape
 
 pub type Cell = mesh.Cell
 pub type Geometry = shape.Geometry
 pub type InvalidShape = shape.InvalidShape
+pub type Route = routes.Route
 pub type Shape = shape.Shape
 pub type Side = mesh.Side
 
@@ -94,4 +96,18 @@ pub fn Tiling.rings(edit self, center: Cell, radius: Size) -> List<List<Cell>> {
   require @has(center)
 
   rings.around(edit @grid, center, radius).map(ring => ring.map(entrance => entrance.cell))
+}
+
+// Returns the fewest edges that have to be crossed to get from one cell to another.
+pub fn Tiling.distance(self, from: Cell, to: Cell) -> Size {
+  require @has(from), @has(to)
+
+  routes.distance(@grid, from, to)
+}
+
+// Returns a shortest route. If there are several, the choice doesn't depend on what's been grown.
+pub fn Tiling.route(edit self, from: Cell, to: Cell) -> Route {
+  require @has(from), @has(to)
+
+  routes.shortest(edit @grid, from, to)
 }
