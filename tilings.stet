@@ -111,3 +111,21 @@ pub fn Tiling.route(edit self, from: Cell, to: Cell) -> Route {
 
   routes.shortest(edit @grid, from, to)
 }
+
+// Returns the edges of a shortest route from the origin to a cell. A cell's number depends on the
+// order of growth, but its address is the same in every tiling of this shape, so that's what to
+// save or send.
+pub fn Tiling.address(self, cell: Cell) -> List<Int> {
+  require @has(cell)
+
+  @grid.address(cell)
+}
+
+// Crosses these edges in turn, starting from the origin, and returns the cell that they lead to. If
+// any of the numbers isn't an edge, it returns none and grows nothing.
+pub fn Tiling.cell_at(edit self, address: [Int]) -> Cell? {
+  if not address.all(edge => 0 <= edge < @shape().sides) { return none }
+  var cell = origin
+  for edge in address { cell = @neighbor(cell, edge) }
+  cell
+}
