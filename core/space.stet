@@ -1,0 +1,134 @@
+// The measurements of a tiling, in floating point. They're only ever used for drawing.
+//
+// Points are complex numbers in stereographic coordinates, which for the hyperbolic plane is the
+// Poincaré disk. There the rigid motions of all three geometries are Möbius maps of one form, and
+// differ only in the sign of the curvature. In a cell's own frame, its center is 0 and the middle
+// of its edge 0 is on the positive x axis.
+
+import math { pi, tau }
+import ./shape { Geometry, Shape }
+
+// y points up, and angles are counterclockwise from the positive x axis, in radians.
+pub data Point { x: F64, y: F64 }
+
+pub const zero = Point { x: 0.0, y: 0.0 }
+
+pub fn unit(angle: F64) -> Point { Point { x: angle.cos(), y: angle.sin() } }
+
+pub fn angle_of(point: Point) -> F64 { point.y.atan2(point.x) }
+
+fn real(x: F64) -> Point { Point { x, y: 0.0 } }
+
+fn length(a: Point) -> F64 { (a.x * a.x + a.y * a.y).sqrt() }
+
+fn conjugate(a: Point) -> Point { Point { x: a.x, y: -a.y } }
+
+fn scaled(a: Point, factor: F64) -> Point { Point { x: a.x * factor, y: a.y * factor } }
+
+fn sum(a: Point, b: Point) -> Point { Point { x: a.x + b.x, y: a.y + b.y } }
+
+fn product(a: Point, b: Point) -> Point {
+  Point { x: a.x * b.x - a.y * b.y, y: a.x * b.y + a.y * b.x }
+}
+
+fn quotient(a: Point, b: Point) -> Point {
+  scaled(product(a, conjugate(b)), 1.0 / (b.x * b.x + b.y * b.y))
+}
+
+// Takes z to (a z + b) / (conjugate(a) - curvature conjugate(b) z).
+pub type Motion { a: Point, b: Point }
+
+pub fn rotation(angle: F64) -> Motion { Motion { a: unit(angle / 2.0), b: zero } }
+
+// Slides along the x axis, so that 0 goes to x.
+fn translation(x: F64) -> Motion { Motion { a: real(1.0), b: real(x) } }
+
+table curvature(geometry: Geometry) -> F64 {
+  :spherical  => 1.0
+  :flat       => 0.0
+  :hyperbolic => -1.0
+}
+
+// Curvature fixes the size of a cell, but flat cells could be any size. At this one, about three
+// rings fill the middle half of the disk.
+const flat_scale = 0.2
+
+// The last three are the coordinates of points that are as far from 0 as a cell's center is from a
+// neighbor's center, as it is from an edge, and as the middle of an edge is from a corner.
+pub type Space { geometry: Geometry, sides: Int, to_neighbor: F64, to_edge: F64, half_edge: F64 }
+
+pub fn Space.new(shape: Shape) -> Space {
+  // These are the acute angles of the right triangle between a cell's center, the middle of an edge
+  // and a corner. The lengths follow from the laws of cosines for that triangle.
+  at_center = pi / F64(shape.sides)
+  at_corner = pi / F64(shape.meeting)
+  geometry = shape.geometry()
+  scale = if geometry == :flat {
+    flat_scale
+  } else {
+    ((at_center + at_corner).cos() * (at_center - at_corner).cos()).abs().sqrt()
+  }
+
+  Space {
+    geometry,
+    sides: shape.sides,
+    to_neighbor: scale / at_corner.cos(),
+    to_edge: scale / (at_corner.cos() + at_center.sin()),
+    half_edge: scale / (at_center.cos() + at_corner.sin()),
+  }
+}
+
+// Returns the direction of the middle of an edge, in its cell's frame.
+pub fn Space.direction(self, edge: Int) -> F64 { tau * F64(edge) / F64(@sides) }
+
+// Returns the frame of the cell that's reached by leaving through one edge and entering by another.
+pub fn Space.across(self, frame: Motion, exit: Int, entrance: Int) -> Motion {
+  facing = @compose(frame, rotation(@direction(exit)))
+  moved = @compose(facing, translation(@to_neighbor))
+  Motion { a, b } = @compose(moved, rotation(pi - @direction(entrance)))
+
+  // Scaling both parts gives the same map. Without it they'd overflow after some hundreds of steps.
+  shrink = 1.0 / (length(a) + length(b))
+  Motion { a: scaled(a, shrink), b: scaled(b, shrink) }
+}
+
+// Returns points along an edge in its cell's frame, counterclockwise from one corner to the next.
+pub fn Space.edge_points(self, edge: Int, segments: Int) -> List<Point> {
+  middle = @compose(rotation(@direction(edge)), translation(@to_edge))
+  List.filled_by(segments + 1, i => {
+    along = Point { x: 0.0, y: @half_edge * (2.0 * F64(i) / F64(segments) - 1.0) }
+    (numerator, denominator) = @apply(middle, along)
+    quotient(numerator, denominator)
+  })
+}
+
+// Moves a point out of a frame, and projects it on the unit disk. It returns none for the point of
+// a sphere that's opposite the center, since that one is spread over the whole rim.
+pub fn Space.project(self, frame: Motion, point: Point) -> Point? {
+  (numerator, denominator) = @apply(frame, point)
+  if @geometry == :hyperbolic { return quotient(numerator, denominator) }
+
+  // Of the points that are drawn, one is opposite the center or else nowhere near it.
+  (above, below) = (length(numerator), length(denominator))
+  if @geometry == :spherical and below < above * 1e-12 { return none }
+  if above == 0.0 { return zero }
+
+  // On a sphere, this makes the distance from the center proportional to the true one.
+  radius = above.atan2(below) * 2.0 / pi
+  scaled(product(numerator, conjugate(denominator)), radius / (above * below))
+}
+
+// Returns the moved point as a fraction, since on a sphere it may be infinite.
+fn Space.apply(self, motion: Motion, point: Point) -> (Point, Point) {
+  bend = scaled(product(conjugate(motion.b), point), -curvature(@geometry))
+  (sum(product(motion.a, point), motion.b), sum(conjugate(motion.a), bend))
+}
+
+// Returns the motion that does `inner` and then `outer`.
+fn Space.compose(self, outer: Motion, inner: Motion) -> Motion {
+  bend = scaled(product(outer.b, conjugate(inner.b)), -curvature(@geometry))
+  Motion {
+    a: sum(product(outer.a, inner.a), bend),
+    b: sum(product(outer.a, inner.b), product(outer.b, conjugate(inner.a))),
+  }
+}
