@@ -5,18 +5,23 @@
 
 pub module
 
+import ./core/disk
 import ./core/grid { Grid }
 import ./core/mesh
 import ./core/rings
 import ./core/routes
 import ./core/shape
+import ./core/space
 
 pub type Cell = mesh.Cell
 pub type Geometry = shape.Geometry
 pub type InvalidShape = shape.InvalidShape
+pub type Outline = disk.Outline
+pub type Point = space.Point
 pub type Route = routes.Route
 pub type Shape = shape.Shape
 pub type Side = mesh.Side
+pub type View = disk.View
 
 // The cell that every tiling starts from.
 pub const origin: Cell = mesh.origin
@@ -128,4 +133,24 @@ pub fn Tiling.cell_at(edit self, address: [Int]) -> Cell? {
   var cell = origin
   for edge in address { cell = @neighbor(cell, edge) }
   cell
+}
+
+// Returns the outlines of the cells that `rings` would, in the same order, projected on the unit
+// disk around the view's center.
+pub fn Tiling.outlines(edit self, view: View, radius: Size) -> List<Outline> {
+  require @has(view.center)
+
+  disk.outlines(edit @grid, view, radius)
+}
+
+// Returns one cell's outline, however far it is from the view's center.
+pub fn Tiling.outline(edit self, view: View, cell: Cell) -> Outline {
+  require @has(view.center), @has(cell)
+
+  disk.outline(edit @grid, view, cell)
+}
+
+// Moves a view across one of its center's edges, so that the picture slides and doesn't spin.
+pub fn Tiling.panned(edit self, view: View, edge: Int) -> View {
+  disk.panned(edit @grid, view, edge)
 }

@@ -49,9 +49,9 @@ table curvature(geometry: Geometry) -> F64 {
   :hyperbolic => -1.0
 }
 
-// Curvature fixes the size of a cell, but flat cells could be any size. At this one, about three
+// Curvature fixes the size of a cell, but flat cells could be any size. At this one, about two
 // rings fill the middle half of the disk.
-const flat_scale = 0.2
+const flat_scale = 0.3
 
 // The last three are the coordinates of points that are as far from 0 as a cell's center is from a
 // neighbor's center, as it is from an edge, and as the middle of an edge is from a corner.

@@ -1,0 +1,129 @@
+// Draws cells on the unit disk, around whichever cell is chosen.
+//
+// No position is stored. Each drawing starts again from its own center, so it's as precise a
+// million steps from the origin as it is at the origin.
+
+import math { pi, tau }
+import ./grid { Grid }
+import ./mesh { Cell, Side, origin }
+import ./rings
+import ./routes
+import ./space { Motion, Point, Space, angle_of, unit, zero }
+
+// `rotation` is the direction of the middle of the center's edge 0, in radians. Edges are curved,
+// so each is drawn as `segments` straight lines.
+pub data View { center: Cell = origin, rotation: F64 = 0.0, segments: Int = 8 }
+  where rotation.is_finite() and segments >= 1
+
+pub data Outline {
+  cell: Cell,
+  // The cell that's opposite the view's center on a sphere has the whole rim as its middle, and
+  // this is then (1, 0).
+  middle: Point,
+  // Each edge's points, in the order of the edges. An edge runs counterclockwise around its cell.
+  edges: List<List<Point>>,
+  // The polygons to fill, as one shape, by either fill rule. There's one, except that the far cell
+  // of a sphere is the band between its edges and the rim.
+  borders: List<List<Point>>,
+}
+
+// Returns the outlines of the cells in rings 0 to `radius` around the view's center.
+pub fn outlines(edit grid: Grid, view: View, radius: Size) -> List<Outline> {
+  pen = Pen(grid, view)
+  var drawn = List<Outline>(), inner_frames = Map<Cell, Motion>()
+  for ring in rings.around(edit grid, view.center, radius) {
+    var frames = Map<Cell, Motion>()
+    for entered in ring {
+      frame = if entered.cell == view.center {
+        view.frame()
+      } else {
+        exit = grid.cross(entered)
+        inner = inner_frames.get(exit.cell) else panic("a cell is entered from the ring before")
+        pen.space.across(inner, exit.edge, entered.edge)
+      }
+
+      frames[entered.cell] = frame
+      drawn.push(pen.draw(entered.cell, frame))
+    }
+
+    inner_frames = frames
+  }
+
+  drawn
+}
+
+pub fn outline(edit grid: Grid, view: View, cell: Cell) -> Outline {
+  pen = Pen(grid, view)
+
+  // Rounding errors would be magnified along a route that went further out and then came back.
+  route = routes.shortest(edit grid, view.center, cell)
+  var frame = view.frame()
+  for i, edge in route.edges {
+    entered = grid.cross(Side { cell: route.cells[i], edge })
+    frame = pen.space.across(frame, edge, entered.edge)
+  }
+
+  pen.draw(cell, frame)
+}
+
+// Returns the view from the cell across one of the center's edges, turned so that the edge that was
+// crossed lies straight behind.
+pub fn panned(edit grid: Grid, view: View, edge: Int) -> View {
+  entered = grid.cross(Side { cell: view.center, edge })
+  measures = Space(grid.shape)
+  behind = view.angle() + measures.direction(edge) + pi
+  rotation = (behind - measures.direction(entered.edge)).floor_mod(tau)
+  View { ..view, center: entered.cell, rotation }
+}
+
+// A huge angle would swallow the small ones that are added to it.
+fn View.angle(self) -> F64 { @rotation.floor_mod(tau) }
+
+fn View.frame(self) -> Motion { space.rotation(@angle()) }
+
+// Every cell has the same edges in its own frame, so they're worked out once for a drawing.
+type Pen { space: Space, segments: Int, edges: List<List<Point>> }
+
+fn Pen.new(grid: Grid, view: View) -> Pen {
+  measures = Space(grid.shape)
+  edges = List.filled_by(grid.shape.sides, edge => measures.edge_points(edge, view.segments))
+  Pen { space: measures, segments: view.segments, edges }
+}
+
+fn Pen.draw(self, cell: Cell, frame: Motion) -> Outline {
+  edges = @edges.map(points => @project_edge(frame, points))
+
+  var border = List<Point>()
+  for i, points in edges {
+    border.extend(points[..@segments])
+
+    // The corner that's opposite a tetrahedron's center opens out into a stretch of the rim.
+    if @space.project(frame, @edges[i][@segments]) is none {
+      from = angle_of(points[@segments])
+      to = angle_of(edges[(i + 1) % edges.size][0])
+      border.extend(rim(from, (to - from).floor_mod(tau), @segments))
+    }
+  }
+
+  if @space.project(frame, zero) is some(middle) {
+    Outline { cell, middle, edges, borders: [border] }
+  } else {
+    whole_rim = rim(0.0, tau, border.size)
+    Outline { cell, middle: unit(0.0), edges, borders: [border, whole_rim] }
+  }
+}
+
+fn Pen.project_edge(self, frame: Motion, points: [Point]) -> List<Point> {
+  points.map(point => @space.project(frame, point) else @end_on_rim(frame, points))
+}
+
+// An edge that ends opposite the center runs straight out to the rim from its other end.
+fn Pen.end_on_rim(self, frame: Motion, points: [Point]) -> Point {
+  other_end = @space.project(frame, points[0]) else @space.project(frame, points[@segments])
+  unit(angle_of(other_end else panic("an edge's two ends are different points")))
+}
+
+// Returns points along the rim, counterclockwise, and leaves out the one where the sweep ends.
+fn rim(from: F64, sweep: F64, count: Int) -> List<Point> {
+  List.filled_by(count, i => unit(from + sweep * F64(i) / F64(count)))
+}

@@ -1,0 +1,115 @@
+import math { pi }
+import tilings { Outline, Point, Side, Tiling, View, origin }
+import ./walks { wander }
+
+fn gap(a: Point, b: Point) -> F64 { (a.x - b.x).hypot(a.y - b.y) }
+
+fn radius(point: Point) -> F64 { point.x.hypot(point.y) }
+
+fn points(outline: Outline) -> List<Point> {
+  (outline.edges + outline.borders).flat_map(line => line) + [outline.middle]
+}
+
+fn is_on_disk(outline: Outline) -> Bool {
+  points(outline).all(point => radius(point) < 1.0 + 1e-12)
+}
+
+fn are_near(a: [Point], b: [Point]) -> Bool {
+  a.size == b.size and List.filled_by(a.size, i => gap(a[i], b[i])).all(error => error < 1e-9)
+}
+
+// This is positive for a shape that lies on the left of its borders.
+fn area(outline: Outline) -> F64 {
+  var twice = 0.0
+  for border in outline.borders {
+    for i, a in border {
+      b = border[(i + 1) % border.size]
+      twice += a.x * b.y - a.y * b.x
+    }
+  }
+
+  twice / 2.0
+}
+
+test "outlines lie on the disk, and meet their neighbors' along each edge" (turns: List<u8>) {
+  var tiling = Tiling(each(3..=7), each(3..=7))
+  view = View { center: wander(edit tiling, origin, turns), rotation: 1.0, segments: 3 }
+  outlines = tiling.outlines(view, 3)
+  expect outlines.map(drawn => drawn.cell) == tiling.rings(view.center, 3).flat_map(ring => ring)
+
+  by_cell = Map.of(outlines, outline => (outline.cell, outline))
+  for outline in outlines {
+    expect is_on_disk(outline)
+    for edge, line in outline.edges {
+      twin = tiling.cross(Side { cell: outline.cell, edge })
+      other = by_cell.get(twin.cell) else continue
+      expect are_near(line, other.edges[twin.edge].reversed())
+    }
+  }
+}
+
+test "the center is in the middle, with its edges counterclockwise from the view's rotation" {
+  var squares = Tiling(4, each(3..=5))
+  center = wander(edit squares, origin, [1, 2, 3])
+  [outline] =
+    squares.outlines(View { center, rotation: pi / 2.0, segments: 2 }, 0) else panic("one")
+  expect radius(outline.middle) == 0.0
+
+  r = radius(outline.edges[0][1])
+  expected = [(0.0, r), (-r, 0.0), (0.0, -r), (r, 0.0)].map(((x, y)) => Point { x, y })
+  expect r > 0.1 and are_near(outline.edges.map(line => line[1]), expected)
+}
+
+test "a sphere's outlines cover the disk just once" (turns: List<u8>) {
+  (sides, meeting) = each((3, 3), (4, 3), (3, 4), (5, 3), (3, 5))
+  var tiling = Tiling(sides, meeting)
+  view = View { center: wander(edit tiling, origin, turns), segments: 64 }
+  outlines = tiling.outlines(view, 99)
+  expect outlines.all(outline => is_on_disk(outline) and area(outline) > 0.05)
+  expect math.sum(outlines.map(area)).is_near(pi, 0.001)
+}
+
+test "one cell's outline is the same as it is among the others" (turns: List<u8>) {
+  var tiling = Tiling(each(3..=6), each(3..=6))
+  view = View { center: wander(edit tiling, origin, turns), rotation: -2.0, segments: 2 }
+  for among in tiling.outlines(view, 3) {
+    expect are_near(points(tiling.outline(view, among.cell)), points(among))
+  }
+}
+
+test "far from the origin, the picture is as sharp, and the origin is a speck on the rim" {
+  var tiling = Tiling(8, 3)
+  center = wander(edit tiling, origin, List.filled(5000, u8(4)))
+  far = tiling.outlines(View { center }, 2)
+  near = tiling.outlines(View {}, 2)
+  expect are_near(far.map(drawn => drawn.middle), near.map(drawn => drawn.middle))
+
+  // The edges are the same, but each cell's numbering starts from the one that faces the origin.
+  for i, outline in far {
+    expect outline.edges.all(line => near[i].edges.any(other => are_near(line, other)))
+  }
+
+  speck = tiling.outline(View { center }, origin)
+  expect points(speck).all(point => gap(point, Point { x: 1.0, y: 0.0 }) < 1e-9)
+}
+
+test "extreme numbers still give points on the disk" {
+  (sides, meeting) = each((3, Int.max_value()), (3, 1_000_000), (100, 3), (100, Int.max_value()))
+  var tiling = Tiling(sides, meeting)
+  view = View { rotation: each(0.0, F64.max_value()), segments: 1 }
+  expect tiling.outlines(view, 1).all(is_on_disk)
+  expect is_on_disk(tiling.outline(view, wander(edit tiling, origin, List.filled(1000, u8(1)))))
+}
+
+test "after a pan, the old center is straight behind" (edges: List<u8>) {
+  var tiling = Tiling(each(4, 5, 7), each(3, 4)), view = View { rotation: 0.5 }
+  for pick in edges {
+    edge = Int(pick) % tiling.shape().sides
+    ahead = tiling.outline(view, tiling.neighbor(view.center, edge))
+    next = tiling.panned(view, edge)
+    behind = tiling.outline(next, view.center).middle
+    expect next.center == ahead.cell
+    expect gap(behind, Point { x: -ahead.middle.x, y: -ahead.middle.y }) < 1e-9
+    view = next
+  }
+}
