@@ -29,6 +29,8 @@ pub const origin: Cell = mesh.origin
 // Any cell can hold a T. A method that's given a cell or an edge that this tiling doesn't have
 // panics.
 pub type Tiling<T: Owned = ()> { grid: Grid, attached: Map<Cell, T> }
+  claim every pub method except [get] { @grid.mesh.extends(old @grid.mesh) }
+  claim every pub method except [get, set, remove] { identical(@attached, old @attached) }
 
 // Starts a tiling whose cells have `sides` sides, and meet `meeting` to a corner.
 pub fn Tiling.new(sides: Int, meeting: Int) -> Tiling<T> fails InvalidShape {
@@ -57,6 +59,10 @@ pub fn Tiling.get(self, cell: Cell) -> edit T? {
 // Attaches a value to a cell, in place of any that it had.
 pub fn Tiling.set(edit self, cell: Cell, take value: T) {
   require @has(cell)
+  claim identical(@get(cell), some(old value))
+  claim every other: Cell {
+    other == cell or not @has(other) or identical(@get(other), (old self).get(other))
+  }
 
   @attached[cell] = value
 }
@@ -64,6 +70,10 @@ pub fn Tiling.set(edit self, cell: Cell, take value: T) {
 // Takes a cell's value off it, and returns that value. The cell itself stays.
 pub fn Tiling.remove(edit self, cell: Cell) -> T? {
   require @has(cell)
+  claim identical(result, (old self).get(cell)) and @get(cell) is none
+  claim every other: Cell {
+    other == cell or not @has(other) or identical(@get(other), (old self).get(other))
+  }
 
   @attached.swap_remove(cell)
 }
@@ -72,7 +82,17 @@ pub fn Tiling.remove(edit self, cell: Cell) -> T? {
 pub fn Tiling.occupied(self) -> List<Cell> { @attached.keys().sorted() }
 
 // Crosses an edge, and returns that edge as the cell beyond it sees it. Crossing that leads back.
-pub fn Tiling.cross(edit self, side: Side) -> Side { @grid.cross(side) }
+pub fn Tiling.cross(edit self, side: Side) -> Side {
+  claim @joins(side, result) and @joins(result, side)
+  claim every other: Side {
+    if (old self).joins(side, other) { result == other }
+  }
+
+  @grid.cross(side)
+}
+
+// Whether crossing `a` is already known to lead to `b`.
+pub spec fn Tiling.joins(self, a: Side, b: Side) -> Bool { @grid.mesh.joins(a, b) }
 
 // Returns the side that's `edges` further counterclockwise in the same cell, or clockwise if that's
 // negative.

@@ -32,6 +32,13 @@ pub fn Grid.new(shape: Shape) -> Grid {
 
 // Returns the side that this one is glued to, and first grows whatever is missing.
 pub fn Grid.cross(edit self, side: Side) -> Side {
+  claim @mesh.joins(side, result) and @mesh.joins(result, side)
+  claim every other: Side {
+    if (old @mesh).joins(side, other) { result == other and identical(self, old self) }
+  }
+
+  claim @mesh.extends(old @mesh)
+
   if @mesh.twin(side) is some(entered) { return entered }
   @grow_across(side)
   @mesh.twin(side) else panic("growing across a side glues it")
@@ -40,6 +47,8 @@ pub fn Grid.cross(edit self, side: Side) -> Side {
 // One missing cell can need another, all the way back to the origin. That can be too deep for
 // recursion, so the walks that are waiting are kept in a list.
 fn Grid.grow_across(edit self, side: Side) {
+  claim @mesh.extends(old @mesh)
+
   var waiting: List<Walk> = [Walk { at: side, turn: :clockwise, steps: 1 }]
   while waiting.pop() is some(paused) {
     walk = @mesh.resume(paused)
@@ -86,6 +95,8 @@ fn Grid.from_least_address(self, parents: [Side]) -> List<Side> {
 }
 
 fn Grid.add_child(edit self, parents: [Side]) {
+  claim @mesh.extends(old @mesh)
+
   first = parents[0]
   last = parents[parents.size - 1]
   @places.push(Place {

@@ -30,6 +30,26 @@ const open = -1
 // `twins` has a slot for each side of each cell, which holds the slot that it's glued to.
 pub type Mesh { pub readonly sides: Int, pub readonly size: Size, twins: List<Int> }
   where sides >= 3
+  claim @twins.size == @size * @sides
+  claim every slot, twin in @twins {
+    twin == open or (0 <= twin < @twins.size and @twins[twin] == slot)
+  }
+
+// Whether this mesh has all the cells of an earlier one, and all of its gluings.
+pub spec fn Mesh.extends(self, earlier: Mesh) -> Bool {
+  @sides == earlier.sides
+    and @size >= earlier.size
+    and @twins.size >= earlier.twins.size
+    and every slot, twin in earlier.twins { twin == open or @twins[slot] == twin }
+}
+
+pub spec fn Mesh.joins(self, a: Side, b: Side) -> Bool {
+  a.cell.number < @size
+    and 0 <= a.edge < @sides
+    and b.cell.number < @size
+    and 0 <= b.edge < @sides
+    and @twins.get(a.cell.number * @sides + a.edge) == b.cell.number * @sides + b.edge
+}
 
 // Returns a mesh that has just the origin.
 pub fn Mesh.new(sides: Int) -> Mesh { Mesh { sides, size: 1, twins: List.filled(sides, open) } }
@@ -38,6 +58,8 @@ pub fn Mesh.has(self, side: Side) -> Bool { side.cell.number < @size and 0 <= si
 
 // Adds a cell whose sides are all open.
 pub fn Mesh.add_cell(edit self) -> Cell {
+  claim @extends(old self)
+
   @twins.grow_by(@sides, open)
   @size += 1
   Cell { number: @size - 1 }
@@ -46,6 +68,10 @@ pub fn Mesh.add_cell(edit self) -> Cell {
 // Returns the side that this one is glued to, or none if it's still open.
 pub fn Mesh.twin(self, side: Side) -> Side? {
   require @has(side)
+  claim if result is some(other) { @joins(side, other) and @joins(other, side) }
+  claim every other: Side {
+    if @joins(side, other) { result == other }
+  }
 
   slot = @twins[@slot(side)]
   if slot == open { return none }
@@ -54,9 +80,11 @@ pub fn Mesh.twin(self, side: Side) -> Side? {
 
 pub fn Mesh.glue(edit self, a: Side, b: Side) {
   require a.cell != b.cell, @twin(a) is none, @twin(b) is none
+  claim @extends(old self)
 
-  @twins[@slot(a)] = @slot(b)
-  @twins[@slot(b)] = @slot(a)
+  (first, second) = (@slot(a), @slot(b))
+  @twins[first] = second
+  @twins[second] = first
 }
 
 fn Mesh.slot(self, side: Side) -> Int { side.cell.number * @sides + side.edge }

@@ -1,0 +1,50 @@
+// Laws about several calls. This file is only here for its proofs, and users can't import it.
+
+import ./tilings { Cell, Side, Tiling, View }
+
+// Each of the calls that can change a tiling.
+pub type Call =
+  | cross(Side)
+  | neighbor(Cell, Int)
+  | neighbors(Cell)
+  | ring(Cell, Size)
+  | rings(Cell, Size)
+  | route(Cell, Cell)
+  | cell_at(List<Int>)
+  | outlines(View, Size)
+  | outline(View, Cell)
+  | panned(View, Int)
+  | set(Cell, Text)
+  | remove(Cell)
+
+// Whatever happens after an edge is crossed, crossing back returns to the same side of the same
+// cell, and crossing it again leads where it did before.
+pub fn crossing_back_returns(edit tiling: Tiling<Text>, side: Side, calls: [Call]) -> Bool {
+  claim result
+
+  entered = tiling.cross(side)
+  for call in calls {
+    invariant tiling.joins(side, entered) and tiling.joins(entered, side)
+
+    make(edit tiling, call)
+  }
+
+  tiling.cross(entered) == side and tiling.cross(side) == entered
+}
+
+fn make(edit tiling: Tiling<Text>, call: Call) {
+  match call {
+    :cross(side) => _ = tiling.cross(side)
+    :neighbor(cell, edge) => _ = tiling.neighbor(cell, edge)
+    :neighbors(cell) => _ = tiling.neighbors(cell)
+    :ring(center, distance) => _ = tiling.ring(center, distance)
+    :rings(center, radius) => _ = tiling.rings(center, radius)
+    :route(from, to) => _ = tiling.route(from, to)
+    :cell_at(address) => _ = tiling.cell_at(address)
+    :outlines(view, radius) => _ = tiling.outlines(view, radius)
+    :outline(view, cell) => _ = tiling.outline(view, cell)
+    :panned(view, edge) => _ = tiling.panned(view, edge)
+    :set(cell, value) => tiling.set(cell, value)
+    :remove(cell) => _ = tiling.remove(cell)
+  }
+}
