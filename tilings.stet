@@ -94,6 +94,11 @@ pub fn Tiling.cross(edit self, side: Side) -> Side {
 // Whether crossing `a` is already known to lead to `b`.
 pub spec fn Tiling.joins(self, a: Side, b: Side) -> Bool { @grid.mesh.joins(a, b) }
 
+// Whether an edge of one cell is already known to lead to another cell.
+pub spec fn Tiling.leads(self, from: Cell, edge: Int, to: Cell) -> Bool {
+  @grid.mesh.leads(from, edge, to)
+}
+
 // Returns the side that's `edges` further counterclockwise in the same cell, or clockwise if that's
 // negative.
 pub fn Tiling.turned(self, side: Side, edges: Int) -> Side { @grid.mesh.turned(side, edges) }
@@ -101,6 +106,8 @@ pub fn Tiling.turned(self, side: Side, edges: Int) -> Side { @grid.mesh.turned(s
 // Returns the cell across an edge, which is a number from 0 up to one less than the number of
 // sides.
 pub fn Tiling.neighbor(edit self, cell: Cell, edge: Int) -> Cell {
+  claim @leads(cell, edge, result)
+
   @cross(Side { cell, edge }).cell
 }
 
@@ -133,6 +140,9 @@ pub fn Tiling.distance(self, from: Cell, to: Cell) -> Size {
 // Returns a shortest route. If there are several, the choice doesn't depend on what's been grown.
 pub fn Tiling.route(edit self, from: Cell, to: Cell) -> Route {
   require @has(from), @has(to)
+  claim result.cells.size == result.edges.size + 1
+  claim result.cells.first() == from and result.cells.last() == to
+  claim every i, edge in result.edges { @leads(result.cells[i], edge, result.cells[i + 1]) }
 
   routes.shortest(edit @grid, from, to)
 }

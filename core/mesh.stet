@@ -51,6 +51,13 @@ pub spec fn Mesh.joins(self, a: Side, b: Side) -> Bool {
     and @twins.get(a.cell.number * @sides + a.edge) == b.cell.number * @sides + b.edge
 }
 
+pub spec fn Mesh.leads(self, from: Cell, edge: Int, to: Cell) -> Bool {
+  from.number < @size
+    and 0 <= edge < @sides
+    and @twins.get(from.number * @sides + edge) is some(twin)
+    and to.number * @sides <= twin < to.number * @sides + @sides
+}
+
 // Returns a mesh that has just the origin.
 pub fn Mesh.new(sides: Int) -> Mesh { Mesh { sides, size: 1, twins: List.filled(sides, open) } }
 

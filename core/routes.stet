@@ -10,6 +10,11 @@ import ./mesh { Cell, Side, origin }
 // `cells` includes both ends, and `edges[i]` is the edge of `cells[i]` that leads to the next one.
 pub data Route { cells: List<Cell>, edges: List<Int> }
 
+spec fn Route.is_connected(self, grid: Grid) -> Bool {
+  @cells.size == @edges.size + 1
+    and every i, edge in @edges { grid.mesh.leads(@cells[i], edge, @cells[i + 1]) }
+}
+
 pub fn distance(grid: Grid, from: Cell, to: Cell) -> Size {
   (scratch, target) = recentered(grid, from, to)
   scratch.ring_of(target)
@@ -53,8 +58,15 @@ fn turns_between(grid: Grid, from: Cell, to: Cell) -> List<Int> {
 }
 
 fn follow(edit grid: Grid, from: Cell, turns: [Int]) -> Route {
+  claim grid.mesh.extends(old grid.mesh)
+  claim result.cells.first() == from and result.is_connected(grid)
+
   var route = Route { cells: [from], edges: [] }, entered = Side { cell: from, edge: 0 }
   for turn in turns {
+    invariant grid.mesh.extends(old grid.mesh)
+    invariant route.cells.first() == from and route.cells.last() == entered.cell
+    invariant route.is_connected(grid)
+
     exit = grid.mesh.turned(entered, turn)
     entered = grid.cross(exit)
     route.edges.push(exit.edge)
