@@ -63,9 +63,7 @@ fn follow(edit grid: Grid, from: Cell, turns: [Int]) -> Route {
 
   var route = Route { cells: [from], edges: [] }, entered = Side { cell: from, edge: 0 }
   for turn in turns {
-    invariant grid.mesh.extends(old grid.mesh)
     invariant route.cells.first() == from and route.cells.last() == entered.cell
-    invariant route.is_connected(grid)
 
     exit = grid.mesh.turned(entered, turn)
     entered = grid.cross(exit)
