@@ -101,7 +101,11 @@ pub spec fn Tiling.leads(self, from: Cell, edge: Int, to: Cell) -> Bool {
 
 // Returns the side that's `edges` further counterclockwise in the same cell, or clockwise if that's
 // negative.
-pub fn Tiling.turned(self, side: Side, edges: Int) -> Side { @grid.mesh.turned(side, edges) }
+pub fn Tiling.turned(self, side: Side, edges: Int) -> Side {
+  require @grid.mesh.has(side)
+
+  @grid.mesh.turned(side, edges)
+}
 
 // Returns the cell across an edge, which is a number from 0 up to one less than the number of
 // sides.
