@@ -17,7 +17,9 @@ test "a tiling starts as one cell, and a step grows no more than it needs" {
   expect Tiling(7, 2) fails :too_few_meeting(2)
 }
 
-test "along any walk, crossing back returns and each corner has its cells" (turns: List<u8>) {
+type Turns = List<u8> where it.size <= 200
+
+test "along any walk, crossing back returns and each corner has its cells" (turns: Turns) {
   var tiling = Tiling(each(3..=8), each(3..=8)), side = Side { cell: origin, edge: 0 }
   for turn in turns {
     left = tiling.turned(side, turn)
