@@ -18,3 +18,13 @@
 5. What I attach to a cell stays on that cell until I change it.
 6. A ring holds just the cells at that distance, and no route is shorter than the one I'm given.
 7. Outlines lie on the disk and meet their neighbors' outlines, whichever cell is in the middle.
+
+## Other rules
+- Distance counts edges crossed, so two cells that share only a corner aren't neighbors.
+- Edge 0 of every cell but the origin leads one ring nearer to the origin.
+- Edge numbers and addresses get saved by users, so they mustn't change between versions.
+- `cell_at` accepts any list of edges, shortest or not. If a number isn't an edge, it returns none.
+- A route ignores what's attached to cells, so it doesn't avoid obstacles.
+- Past the far side of a sphere, `ring` is empty, and `rings` and `outlines` stop early.
+- On a sphere, the cell that's opposite the view's center has two borders, its edges and the rim, and
+  its `middle` is (1, 0). A tetrahedron has a corner there, so three cells each border part of the rim.

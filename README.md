@@ -1,3 +1,87 @@
 # tilings
 
-A Stet package that grows regular tilings of the sphere, the plane and the hyperbolic plane.
+A Stet package that grows regular tilings of the sphere, the plane and the hyperbolic plane. You say
+how many sides a cell has and how many cells meet at a corner, and attach any data to the cells. It
+gives you neighbors, rings, shortest routes, and outlines on a disk around any cell. Cells are glued
+by counting around corners, so they keep their exact identity however far you go.
+
+Add it to your project with `stet add DIR local/tilings`, where DIR is this folder.
+
+```stet
+import local/tilings { Side, Tiling, View, origin }
+
+fn main() {
+  var board = Tiling<Text>(7, 3)  // Seven-sided cells, three at each corner.
+  board.set(origin, "home")
+
+  // Walk 100 steps, leaving each cell three edges on from where we came in.
+  var side = Side { cell: origin, edge: 0 }
+  for _ in 0..100 { side = board.cross(board.turned(side, 3)) }
+
+  way_back = board.route(side.cell, origin)
+  Console.print("{board.geometry()}: {way_back.edges.size} steps to {board.get(origin) else "?"}")
+  Console.print("{board.ring(side.cell, 2).size} cells are two steps away")
+
+  for outline in board.outlines(View { center: side.cell }, 1) {
+    Console.print("draw {outline.cell} at {outline.middle.x.to_fixed(2)}, {outline.middle.y.to_fixed(2)}")
+  }
+}
+```
+
+demo/main.stet draws a walk and the way home. Build it with `stet build demo/main.stet -o tmp/demo`,
+and run `tmp/demo 7 3 > tmp/heptagons.svg`. Try `5 4`, `6 3` and `3 5` too.
+
+## Calls
+A `Side` is a cell and one of its edges, which are numbered counterclockwise from 0. Reaching a cell
+may grow it, so most calls need a tiling that you can edit.
+
+| Call | What it does |
+|-|-|
+| `Tiling<T>(sides, meeting)` | Starts with one cell, `origin`. It fails if either number is under 3. Leave out `<T>` if there's no data. |
+| `geometry()`, `shape()`, `size()` | Return `:spherical`, `:flat` or `:hyperbolic`, the two numbers, and how many cells have been grown. |
+| `get(cell)`, `set(cell, value)`, `remove(cell)`, `occupied()` | Read, change and list what's attached to cells. |
+| `neighbor(cell, edge)`, `neighbors(cell)` | Return the cell across one edge, or across each. |
+| `cross(side)`, `turned(side, edges)` | Walk with a heading. `cross` returns the side that you came in by. |
+| `ring(center, distance)`, `rings(center, radius)` | Return the cells at one distance, or at each, counterclockwise. |
+| `distance(from, to)`, `route(from, to)` | Return the fewest steps, or a shortest route's cells and edges. |
+| `address(cell)`, `cell_at(address)` | Turn a cell into a list of edges that you can save, and back. |
+| `outlines(view, radius)`, `outline(view, cell)` | Return points on the unit disk, with y up: each cell's `middle`, its `edges`, and the `borders` to fill. |
+| `panned(view, edge)` | Moves a `View` to a neighboring cell without spinning the picture. |
+
+A `Cell` belongs to the tiling that it came from, so use its address in any other. A `View` has a
+`center`, a `rotation` in radians, and the number of `segments` that each curved edge is drawn with.
+The hyperbolic plane is drawn as the Poincaré disk, the sphere with its far point spread around the
+rim, and the plane as if through a fisheye lens.
+
+## Cost
+Each cell takes 32 bytes and 8 more for each side, and is never freed. Only memory limits the sizes
+that you can ask for. A million cells take about a third of a second to grow.
+
+A step also grows the cells on the shortest routes back to the origin. In a hyperbolic tiling those
+are few, so walks and routes of a million steps are fine, but rings grow exponentially: ring 13 of
+the heptagons has 849,751 cells. In the plane, a cell that's n steps from the origin can need about
+n²/4 others, and a route or a distance of n steps can need as many for a moment.
+
+## What's proved
+- The geometry is the one that the angles at a corner call for.
+- Crossing an edge and crossing back returns to the same cell, and an edge always leads to the same
+  neighbor, whatever calls are made in between (proved.stet).
+- Each step of a route crosses the edge that it names, and the first starts where you asked.
+- A value stays on its cell until you change or remove it. Growth and changes to other cells leave
+  it alone.
+
+The proofs cover calls that return, and are checked for tilings of Text. That no call panics or runs
+forever on valid input is only tested.
+
+## What's checked at run time
+These panic if they fail: that each corner has exactly the requested number of cells when it's
+finished, that no edge is glued twice (which the proof about crossing back relies on), that a route
+ends where you asked, and that the tiling has the cells and edges that you pass.
+
+## What's only tested
+- One place is one cell. That's compared with an exact model made of rotation matrices, for all
+  shapes up to 12 sides and 12 at a corner, and on scattered and long walks for the smaller ones.
+- The five spheres close up, with 4, 6, 8, 12 and 20 cells.
+- Rings hold just the cells at their distance, routes are shortest, and addresses don't depend on
+  the order of growth.
+- Outlines lie on the disk and meet along their edges, to within rounding, and a sphere's cover it.
