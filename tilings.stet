@@ -30,16 +30,30 @@ pub const origin: Cell = mesh.origin
 // panics.
 pub type Tiling<T: Owned = ()> { grid: Grid, attached: Map<Cell, T> }
   claim every pub method except [get] { @grid.mesh.extends(old @grid.mesh) }
+  claim every pub method except [get] { @shape() == (old self).shape() }
   claim every pub method except [get, set, remove] { identical(@attached, old @attached) }
 
 // Starts a tiling whose cells have `sides` sides, and meet `meeting` to a corner.
 pub fn Tiling.new(sides: Int, meeting: Int) -> Tiling<T> fails InvalidShape {
+  claim fails == (sides < 3 or meeting < 3)
+  claim if succeeds { result.shape() == Shape { sides, meeting } }
+  claim if succeeds { result.size() == 1 and result.get(origin) is none }
+
   Tiling { grid: Grid(Shape(sides, meeting)), attached: Map() }
 }
 
 pub fn Tiling.shape(self) -> Shape { @grid.shape }
 
-pub fn Tiling.geometry(self) -> Geometry { @grid.shape.geometry() }
+pub fn Tiling.geometry(self) -> Geometry {
+  // With flat cells, the angles at a corner would add up to `angles / sides` half turns.
+  spec angles = @shape().meeting * (@shape().sides - 2)
+
+  claim (result == :spherical) == (angles < 2 * @shape().sides)
+  claim (result == :flat) == (angles == 2 * @shape().sides)
+  claim (result == :hyperbolic) == (angles > 2 * @shape().sides)
+
+  @grid.shape.geometry()
+}
 
 // Returns the number of cells that have been grown so far.
 pub fn Tiling.size(self) -> Size { @grid.mesh.size }

@@ -17,6 +17,18 @@ test "a tiling starts as one cell, and a step grows no more than it needs" {
   expect Tiling(7, 2) fails :too_few_meeting(2)
 }
 
+fn geometry_of(sides: Int, meeting: Int) -> Geometry { Tiling(sides, meeting).geometry() }
+
+test geometry_of {
+  5, 3 => :spherical
+  3, 5 => :spherical
+  6, 3 => :flat
+  4, 4 => :flat
+  3, 6 => :flat
+  5, 4 => :hyperbolic
+  3, 7 => :hyperbolic
+}
+
 type Turns = List<u8> where it.size <= 200
 
 test "along any walk, crossing back returns and each corner has its cells" (turns: Turns) {
