@@ -41,3 +41,14 @@ test "an address with a number that isn't an edge finds nothing" {
   var tiling = Tiling(7, 3)
   expect tiling.cell_at([3, 3, each(-1, 7, Int.max_value())]) is none and tiling.size() == 1
 }
+
+test "edge 0 leads one ring nearer, and an address is a shortest route" {
+  var tiling = Tiling(each(3..=7), each(3..=7))
+  rings = tiling.rings(origin, if tiling.shape().sides == 3 { 7 } else { 3 })
+  for distance in 1..rings.size {
+    for cell in rings[distance] {
+      expect rings[distance - 1].has(tiling.neighbor(cell, 0))
+      expect tiling.address(cell).size == distance
+    }
+  }
+}
