@@ -1,4 +1,5 @@
-import tilings { Cell, Side, Tiling, origin }
+import math { tau }
+import tilings { Tiling, View, origin }
 import ./model { Model }
 import ./walks { wander }
 
@@ -59,4 +60,30 @@ test "a ring goes counterclockwise" (turns: List<u8>) {
     ahead = try neighbors.find(ring[(i + 1) % ring.size])
     expect inner.has(neighbors[(ahead + 1) % neighbors.size])
   }
+}
+
+// With more than three at a corner, the cells of a ring needn't touch, so this goes by the picture.
+test "a ring's cells go once around the center, counterclockwise" (turns: List<u8>) {
+  var tiling = Tiling(each(3..=7), each(3..=7))
+  view = View { center: wander(edit tiling, origin, turns), segments: 1 }
+  radius = if tiling.shape().sides == 3 { 6 } else { 3 }
+  middles = Map.of(tiling.outlines(view, radius), drawn => (drawn.cell, drawn.middle))
+  for distance in 1..=radius {
+    ring = tiling.ring(view.center, distance)
+    if ring.size <= 1 { continue }
+
+    angles = ring.filter_map(cell => middles.get(cell)).map(middle => middle.y.atan2(middle.x))
+    steps = List.filled_by(ring.size, i => (angles[(i + 1) % ring.size] - angles[i]).floor_mod(tau))
+    expect steps.all(step => step > 1e-6) and math.sum(steps).is_near(tau, 1e-9)
+  }
+}
+
+test "a ring's order doesn't depend on what's been grown" (a: List<u8>, b: List<u8>) {
+  (sides, meeting) = (each(3..=6), each(3..=6))
+  var mine = Tiling(sides, meeting), yours = Tiling(sides, meeting)
+  center = wander(edit mine, origin, a)
+  same_center = try yours.cell_at(mine.address(center))
+  _ = wander(edit yours, same_center, b)
+  expect mine.ring(center, 3).map(cell => mine.address(cell))
+    == yours.ring(same_center, 3).map(cell => yours.address(cell))
 }
