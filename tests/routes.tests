@@ -64,3 +64,21 @@ test "a route of thousands of steps needs no search" {
   west = wander(edit tiling, origin, [0] + straight)
   expect steps_between(edit tiling, east, west) == 4001 and tiling.size() == 4002
 }
+
+// Most of these shapes have several shortest routes to a cell that's a few steps away.
+test "the choice of route doesn't depend on what's grown or attached" (a: List<u8>, b: List<u8>) {
+  (sides, meeting) = (each(3..=6), each(3..=6))
+  var bare = Tiling(sides, meeting), full = Tiling<Text>(sides, meeting)
+  from = wander(edit bare, origin, a)
+  to = wander(edit bare, from, b.first_items(12))
+  edges = bare.route(from, to).edges
+
+  // This tiling grows from the other end, so its cells have other numbers, and it has many more.
+  end = try full.cell_at(bare.address(to))
+  for cell in full.rings(end, 3).flat_map(ring => ring) { full.set(cell, "wall") }
+  start = try full.cell_at(bare.address(from))
+  expect full.route(start, end).edges == edges
+
+  // Finding a route may grow the tiling too.
+  expect bare.route(from, to).edges == edges
+}
