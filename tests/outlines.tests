@@ -69,6 +69,57 @@ test "a sphere's outlines cover the disk just once" (turns: List<u8>) {
   expect math.sum(outlines.map(area)).is_near(pi, 0.001)
 }
 
+// Each edge's last point is left out, since the next edge starts there.
+fn along_edges(outline: Outline) -> List<Point> {
+  outline.edges.flat_map(line => line[..line.size - 1])
+}
+
+fn is_on_rim(point: Point) -> Bool { radius(point).is_near(1.0, 1e-12) }
+
+test "a border goes through each point of the edges, which join end to end" (turns: List<u8>) {
+  (sides, segments) = (each(3, 4, 5, 6, 7, 12), each(1, 2, 5))
+  var tiling = Tiling(sides, each(3..=7))
+  view = View { center: wander(edit tiling, origin, turns), segments }
+  for outline in tiling.outlines(view, 2) {
+    expect outline.edges.size == sides and outline.edges.all(line => line.size == segments + 1)
+
+    // The next two tests are about the cells that reach the rim.
+    if points(outline).any(is_on_rim) { continue }
+    expect outline.borders == [along_edges(outline)]
+    for edge, line in outline.edges {
+      expect gap(line[segments], outline.edges[(edge + 1) % sides][0]) < 1e-9
+    }
+  }
+}
+
+test "the far cell of a sphere is the band between its edges and the rim" (turns: List<u8>) {
+  (sides, meeting) = each((4, 3), (3, 4), (5, 3), (3, 5))
+  var tiling = Tiling(sides, meeting)
+  view = View { center: wander(edit tiling, origin, turns), rotation: 1.0, segments: 3 }
+  outlines = tiling.outlines(view, 99)
+  expect outlines.count(outline => points(outline).any(is_on_rim)) == 1
+
+  far = try outlines.last()
+  expect far.middle == Point { x: 1.0, y: 0.0 } and far.borders.size == 2
+  expect far.borders[0] == along_edges(far) and far.borders[1].all(is_on_rim)
+}
+
+test "three cells of a tetrahedron each border a third of the rim" (turns: List<u8>) {
+  var tiling = Tiling(3, 3)
+  view = View { center: wander(edit tiling, origin, turns), rotation: 1.0, segments: 4 }
+  for outline in tiling.outlines(view, 1)[1..] {
+    [border] = outline.borders else panic("only a far cell has two borders")
+    expect border.filter(point => not is_on_rim(point))
+      == along_edges(outline).filter(point => not is_on_rim(point))
+
+    // Four segments make a third of the rim, so each is the chord of a twelfth.
+    rim = border.filter(is_on_rim)
+    chords = List.filled_by(rim.size, i => gap(rim[i], rim[(i + 1) % rim.size]))
+    expect rim.size == 5
+      and chords.count(chord => chord.is_near(2.0 * (pi / 12.0).sin(), 1e-9)) == 4
+  }
+}
+
 test "one cell's outline is the same as it is among the others" (turns: List<u8>) {
   var tiling = Tiling(each(3..=6), each(3..=6))
   view = View { center: wander(edit tiling, origin, turns), rotation: -2.0, segments: 2 }
@@ -91,6 +142,19 @@ test "far from the origin, the picture is as sharp, and the origin is a speck on
 
   speck = tiling.outline(View { center }, origin)
   expect points(speck).all(point => gap(point, Point { x: 1.0, y: 0.0 }) < 1e-9)
+}
+
+test "far from the view's center, neighbors' outlines still meet" (a: List<u8>, b: List<u8>) {
+  (sides, meeting) = each((4, 4), (6, 3), (3, 6), (7, 3), (3, 7), (5, 4), (3, 5))
+  var tiling = Tiling(sides, meeting)
+  view = View { center: wander(edit tiling, origin, a), rotation: 2.0, segments: 2 }
+  cell = wander(edit tiling, origin, b)
+  outline = tiling.outline(view, cell)
+  expect outline.cell == cell and is_on_disk(outline)
+  for edge, line in outline.edges {
+    twin = tiling.cross(Side { cell, edge })
+    expect are_near(line, tiling.outline(view, twin.cell).edges[twin.edge].reversed())
+  }
 }
 
 test "extreme numbers still give points on the disk" {
