@@ -29,6 +29,8 @@ pub const origin: Cell = mesh.origin
 // Any cell can hold a T. A method that's given a cell or an edge that this tiling doesn't have
 // panics.
 pub type Tiling<T: Owned = ()> { grid: Grid, attached: Map<Cell, T> }
+  // So a cell has no value when it's grown.
+  claim every cell, _ in @attached { cell.number < @grid.mesh.size }
   claim every pub method except [get] { @grid.mesh.extends(old @grid.mesh) }
   claim every pub method except [get] { @shape() == (old self).shape() }
   claim every pub method except [get, set, remove] { identical(@attached, old @attached) }
@@ -93,7 +95,13 @@ pub fn Tiling.remove(edit self, cell: Cell) -> T? {
 }
 
 // Returns the cells that have a value, in the order that they were grown.
-pub fn Tiling.occupied(self) -> List<Cell> { @attached.keys().sorted() }
+pub fn Tiling.occupied(self) -> List<Cell> {
+  claim every cell: Cell {
+    if @has(cell) { result.has(cell) == (@get(cell) is not none) }
+  }
+
+  @attached.keys().sorted()
+}
 
 // Crosses an edge, and returns that edge as the cell beyond it sees it. Crossing that leads back.
 pub fn Tiling.cross(edit self, side: Side) -> Side {
@@ -117,6 +125,7 @@ pub spec fn Tiling.leads(self, from: Cell, edge: Int, to: Cell) -> Bool {
 // negative.
 pub fn Tiling.turned(self, side: Side, edges: Int) -> Side {
   require @grid.mesh.has(side)
+  claim result.cell == side.cell and result.edge == (side.edge + edges).floor_mod(@shape().sides)
 
   @grid.mesh.turned(side, edges)
 }
@@ -131,6 +140,9 @@ pub fn Tiling.neighbor(edit self, cell: Cell, edge: Int) -> Cell {
 
 // Returns a cell's neighbors in the order of its edges, which is counterclockwise.
 pub fn Tiling.neighbors(edit self, cell: Cell) -> List<Cell> {
+  claim result.size == @shape().sides
+  claim every edge, neighbor in result { @leads(cell, edge, neighbor) }
+
   List.filled_by(@shape().sides, edge => @neighbor(cell, edge))
 }
 
@@ -177,6 +189,9 @@ pub fn Tiling.address(self, cell: Cell) -> List<Int> {
 // Crosses these edges in turn, starting from the origin, and returns the cell that they lead to. If
 // any of the numbers isn't an edge, it returns none and grows nothing.
 pub fn Tiling.cell_at(edit self, address: [Int]) -> Cell? {
+  claim (result is none) == any edge in address { edge < 0 or edge >= @shape().sides }
+  claim if result is none { identical(self, old self) }
+
   if not address.all(edge => 0 <= edge < @shape().sides) { return none }
   var cell = origin
   for edge in address { cell = @neighbor(cell, edge) }
@@ -200,5 +215,8 @@ pub fn Tiling.outline(edit self, view: View, cell: Cell) -> Outline {
 
 // Moves a view across one of its center's edges, so that the picture slides and doesn't spin.
 pub fn Tiling.panned(edit self, view: View, edge: Int) -> View {
+  claim @leads(view.center, edge, result.center)
+  claim identical(result, View { ..view, center: result.center, rotation: result.rotation })
+
   disk.panned(edit @grid, view, edge)
 }

@@ -24,6 +24,7 @@ data Place { ring: Size, parents: Size, flank_before: Int, flank_after: Int }
 type Plan = join_sibling(Side) | add_child(List<Side>) | finish_first(Walk)
 
 pub type Grid { pub readonly shape: Shape, pub readonly mesh: Mesh, places: List<Place> }
+  claim @mesh.sides == @shape.sides
 
 pub fn Grid.new(shape: Shape) -> Grid {
   first = Place { ring: 0, parents: 0, flank_before: 1, flank_after: 1 }

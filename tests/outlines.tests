@@ -166,13 +166,13 @@ test "extreme numbers still give points on the disk" {
 }
 
 test "after a pan, the old center is straight behind" (edges: List<u8>) {
-  var tiling = Tiling(each(4, 5, 7), each(3, 4)), view = View { rotation: 0.5 }
+  var tiling = Tiling(each(4, 5, 7), each(3, 4)), view = View { rotation: 0.5, segments: 3 }
   for pick in edges {
     edge = Int(pick) % tiling.shape().sides
     ahead = tiling.outline(view, tiling.neighbor(view.center, edge))
     next = tiling.panned(view, edge)
     behind = tiling.outline(next, view.center).middle
-    expect next.center == ahead.cell
+    expect next.center == ahead.cell and next.segments == 3
     expect gap(behind, Point { x: -ahead.middle.x, y: -ahead.middle.y }) < 1e-9
     view = next
   }
