@@ -1,0 +1,80 @@
+// A cell or an edge that a tiling doesn't have must never be taken for another one.
+
+import sim
+import tasks
+import tilings { Cell, Side, Tiling, View, origin }
+
+// Says whether a call panics, on a tiling that has the origin and its seven neighbors.
+fn panics(call: concurrent fn(edit Tiling)) -> Bool {
+  sim.allow_panics(1)
+  var tiling = Tiling(7, 3)
+  _ = tiling.neighbors(origin)
+  tasks.isolated(() => {
+    var own = copy tiling
+    call(edit own)
+  }) catch _ {
+    return true
+  }
+
+  false
+}
+
+fn cell_number(number: Size) -> Cell {
+  var other = Tiling(7, 3)
+  other.rings(origin, 2).flat_map(ring => ring).sorted()[number]
+}
+
+type CellCall =
+  | get
+  | set
+  | remove
+  | cross
+  | turned
+  | neighbors
+  | ring
+  | distance_from
+  | distance_to
+  | route_from
+  | route_to
+  | address
+  | outlines
+  | outline_of
+  | outline_around
+  | panned
+
+fn pass_cell(edit tiling: Tiling, call: CellCall, cell: Cell) {
+  match call {
+    :get => _ = tiling.get(cell)
+    :set => tiling.set(cell, ())
+    :remove => _ = tiling.remove(cell)
+    :cross => _ = tiling.cross(Side { cell, edge: 0 })
+    :turned => _ = tiling.turned(Side { cell, edge: 0 }, 1)
+    :neighbors => _ = tiling.neighbors(cell)
+    :ring => _ = tiling.ring(cell, 0)
+    :distance_from => _ = tiling.distance(cell, origin)
+    :distance_to => _ = tiling.distance(origin, cell)
+    :route_from => _ = tiling.route(cell, origin)
+    :route_to => _ = tiling.route(origin, cell)
+    :address => _ = tiling.address(cell)
+    :outlines => _ = tiling.outlines(View { center: cell }, 0)
+    :outline_of => _ = tiling.outline(View {}, cell)
+    :outline_around => _ = tiling.outline(View { center: cell }, origin)
+    :panned => _ = tiling.panned(View { center: cell }, 0)
+  }
+}
+
+test "each call takes the last cell, and refuses the one after it" {
+  (call, number) = (each(CellCall.all), each(7, 8))
+  cell = cell_number(number)
+  expect panics((edit tiling) => pass_cell(edit tiling, call, cell)) == (number == 8)
+}
+
+// A cell's edges are stored next to another cell's, so these wouldn't be out of bounds.
+test "each call takes the first and last edges, and refuses the numbers beside them" {
+  (edge, is_refused) = each((-1, true), (0, false), (6, false), (7, true))
+  cell = cell_number(1)
+  expect panics((edit tiling) => { _ = tiling.cross(Side { cell, edge }) }) == is_refused
+  expect panics((edit tiling) => { _ = tiling.turned(Side { cell, edge }, 1) }) == is_refused
+  expect panics((edit tiling) => { _ = tiling.neighbor(cell, edge) }) == is_refused
+  expect panics((edit tiling) => { _ = tiling.panned(View { center: cell }, edge) }) == is_refused
+}
