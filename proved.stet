@@ -1,5 +1,7 @@
 // Laws about several calls. This file is only here for its proofs, and users can't import it.
 
+import ./core/corners
+import ./core/mesh { Turn }
 import ./tilings { Cell, Side, Tiling, View }
 
 // Each of the calls that can change a tiling.
@@ -30,6 +32,33 @@ pub fn crossing_back_returns(edit tiling: Tiling<Text>, side: Side, calls: [Call
   }
 
   tiling.cross(entered) == side and tiling.cross(side) == entered
+}
+
+// Walks around one of a side's corners until it's back at that side, and counts the cells. That's
+// the requested number, in either direction and whatever has been grown before.
+pub fn count_cells_at_corner(edit tiling: Tiling<Text>, start: Side, turn: Turn) -> Int {
+  claim result == (old tiling).shape().meeting
+
+  var side = start, count = 0
+  loop {
+    invariant tiling.shape() == (old tiling).shape() and count >= 0
+    invariant tiling.gluings().around(start, turn, count) == side
+    invariant every steps in 1..=count {
+      tiling.gluings().around(start, turn, steps) is some(via) and via != start
+    }
+
+    spec before = tiling.gluings()
+    side = tiling.cross(tiling.turned(side, turn.step))
+    prove every steps in 0..=count {
+      tiling.gluings().around(start, turn, steps) == before.around(start, turn, steps)
+    } by {
+      corners.walk_is_kept(before, tiling.gluings(), start, turn, steps)
+    }
+
+    count += 1
+    prove tiling.gluings().around(start, turn, count) == side
+    if side == start { return count }
+  }
 }
 
 fn make(edit tiling: Tiling<Text>, call: Call) {

@@ -7,7 +7,7 @@ pub module
 
 import ./core/disk
 import ./core/grid { Grid }
-import ./core/mesh
+import ./core/mesh { Mesh }
 import ./core/rings
 import ./core/routes
 import ./core/shape
@@ -120,6 +120,9 @@ pub spec fn Tiling.joins(self, a: Side, b: Side) -> Bool { @grid.mesh.joins(a, b
 pub spec fn Tiling.leads(self, from: Cell, edge: Int, to: Cell) -> Bool {
   @grid.mesh.leads(from, edge, to)
 }
+
+// The gluings so far, for the laws in proved.stet.
+internal spec fn Tiling.gluings(self) -> Mesh { @grid.mesh }
 
 // Returns the side that's `edges` further counterclockwise in the same cell, or clockwise if that's
 // negative.

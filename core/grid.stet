@@ -12,6 +12,7 @@
 // - If the corner is one short, it's a child that's shared with the cell on the other flank.
 // - If neither of the edge's corners is that full, it's a child with no other parent.
 
+import ./corners
 import ./mesh { Cell, Mesh, Side, Turn, Walk, origin }
 import ./shape { Shape }
 
@@ -25,6 +26,7 @@ type Plan = join_sibling(Side) | add_child(List<Side>) | finish_first(Walk)
 
 pub type Grid { pub readonly shape: Shape, pub readonly mesh: Mesh, places: List<Place> }
   claim @mesh.sides == @shape.sides
+  claim corners.are_exact(@mesh, @shape.meeting)
 
 pub fn Grid.new(shape: Shape) -> Grid {
   first = Place { ring: 0, parents: 0, flank_before: 1, flank_after: 1 }
@@ -33,6 +35,7 @@ pub fn Grid.new(shape: Shape) -> Grid {
 
 // Returns the side that this one is glued to, and first grows whatever is missing.
 pub fn Grid.cross(edit self, side: Side) -> Side {
+  claim @mesh.across(side) == result
   claim @mesh.joins(side, result) and @mesh.joins(result, side)
   claim every other: Side {
     if (old @mesh).joins(side, other) { result == other and identical(self, old self) }
@@ -57,7 +60,7 @@ fn Grid.grow_across(edit self, side: Side) {
 
     waiting.push(walk)
     match @plan(walk.at) {
-      :join_sibling(sibling) => @glue(walk.at, sibling)
+      :join_sibling(sibling) => corners.glue(edit @mesh, walk.at, sibling, @shape.meeting)
       :add_child(parents) => @add_child(parents)
       :finish_first(other) => waiting.push(other)
     }
@@ -108,16 +111,11 @@ fn Grid.add_child(edit self, parents: [Side]) {
   })
 
   cell = @mesh.add_cell()
-  for edge, parent in parents { @glue(Side { cell, edge }, parent) }
-}
+  proof corners.new_cell_finishes_none(old @mesh, @mesh, @shape.meeting)
+  for edge, parent in parents {
+    invariant @mesh.extends(old @mesh) and corners.are_exact(@mesh, @shape.meeting)
 
-// Every corner is finished by a call to this, so no corner escapes its check.
-fn Grid.glue(edit self, a: Side, b: Side) {
-  @mesh.glue(a, b)
-  for turn in Turn.all {
-    if @mesh.cells_around(a, turn) is some(count) and count != @shape.meeting {
-      panic("a corner was finished with the wrong number of cells")
-    }
+    corners.glue(edit @mesh, Side { cell, edge }, parent, @shape.meeting)
   }
 }
 

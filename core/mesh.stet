@@ -22,6 +22,10 @@ pub table Turn     | step: Int {
   counterclockwise | 1
 }
 
+pub spec fn Turn.opposite(self) -> Turn {
+  if self == :clockwise { :counterclockwise } else { :clockwise }
+}
+
 // A walk around one corner, which still has to cross `steps` edges, starting with `at`.
 pub data Walk { at: Side, turn: Turn, steps: Int }
 
@@ -58,14 +62,69 @@ pub spec fn Mesh.leads(self, from: Cell, edge: Int, to: Cell) -> Bool {
     and to.number * @sides <= twin < to.number * @sides + @sides
 }
 
+// The side that this one is glued to, if it's glued.
+pub spec fn Mesh.across(self, side: Side) -> Side? {
+  opaque
+
+  claim if result is some(other) { @has(side) and @has(other) }
+
+  if not @has(side) { return none }
+  slot = @twins[side.cell.number * @sides + side.edge]
+  if slot == open { return none }
+  Side { cell: Cell { number: slot / @sides }, edge: slot % @sides }
+}
+
+// The next side of the same cell.
+pub spec fn Mesh.beside(self, side: Side, turn: Turn) -> Side {
+  edge = match turn {
+    :clockwise => if side.edge <= 0 { @sides - 1 } else { side.edge - 1 }
+    :counterclockwise => if side.edge >= @sides - 1 { 0 } else { side.edge + 1 }
+  }
+
+  Side { ..side, edge }
+}
+
+// Where some steps around a corner lead, unless they come to an open side. Each step turns to the
+// next side and crosses it.
+pub spec fn Mesh.around(self, from: Side, turn: Turn, steps: Int) -> Side? {
+  claim if result is some(end) and (steps >= 1 or @has(from)) { @has(end) }
+
+  if steps <= 0 { return from }
+  @across(@beside(try @around(from, turn, steps - 1), turn))
+}
+
+// Whether a corner is finished, and has exactly that many cells.
+pub spec fn Mesh.has_cells(self, side: Side, turn: Turn, count: Int) -> Bool {
+  count >= 1
+    and @around(side, turn, count) == side
+    and every steps in 1..count { @around(side, turn, steps) != side }
+}
+
 // Returns a mesh that has just the origin.
-pub fn Mesh.new(sides: Int) -> Mesh { Mesh { sides, size: 1, twins: List.filled(sides, open) } }
+pub fn Mesh.new(sides: Int) -> Mesh {
+  claim result.sides == sides and result.size == 1
+  claim every side: Side { result.across(side) is none }
+
+  Mesh { sides, size: 1, twins: List.filled(sides, open) }
+}
+
+// Crossing an edge and crossing back returns to the same side.
+pub proof fn crosses_back(mesh: Mesh, side: Side) {
+  claim if mesh.across(side) is some(other) { mesh.across(other) == side }
+}
+
+pub proof fn gluing_is_kept(earlier: Mesh, later: Mesh, side: Side) {
+  require later.extends(earlier)
+  claim if earlier.across(side) is some(other) { later.across(side) == other }
+}
 
 pub fn Mesh.has(self, side: Side) -> Bool { side.cell.number < @size and 0 <= side.edge < @sides }
 
 // Adds a cell whose sides are all open.
 pub fn Mesh.add_cell(edit self) -> Cell {
   claim @extends(old self)
+  claim result.number == old @size and @size == old @size + 1
+  claim every side: Side { @across(side) == (old self).across(side) }
 
   @twins.grow_by(@sides, open)
   @size += 1
@@ -75,6 +134,7 @@ pub fn Mesh.add_cell(edit self) -> Cell {
 // Returns the side that this one is glued to, or none if it's still open.
 pub fn Mesh.twin(self, side: Side) -> Side? {
   require @has(side)
+  claim result == @across(side)
   claim if result is some(other) { @joins(side, other) and @joins(other, side) }
   claim every other: Side {
     if @joins(side, other) { result == other }
@@ -88,6 +148,10 @@ pub fn Mesh.twin(self, side: Side) -> Side? {
 pub fn Mesh.glue(edit self, a: Side, b: Side) {
   require a.cell != b.cell, @twin(a) is none, @twin(b) is none
   claim @extends(old self)
+  claim @across(a) == b and @across(b) == a
+  claim every side: Side {
+    side == a or side == b or @across(side) == (old self).across(side)
+  }
 
   (first, second) = (@slot(a), @slot(b))
   @twins[first] = second
@@ -98,6 +162,9 @@ fn Mesh.slot(self, side: Side) -> Int { side.cell.number * @sides + side.edge }
 
 // Returns the side that's `edges` further counterclockwise in the same cell.
 pub fn Mesh.turned(self, side: Side, edges: Int) -> Side {
+  claim if @has(side) and edges == 1 { result == @beside(side, :counterclockwise) }
+  claim if @has(side) and edges == -1 { result == @beside(side, :clockwise) }
+
   Side { ..side, edge: (side.edge + edges % @sides).floor_mod(@sides) }
 }
 
@@ -119,8 +186,17 @@ pub fn Mesh.resume(self, walk: Walk) -> Walk {
 
 // Counts the cells around one of a side's corners, or returns none if that corner isn't finished.
 pub fn Mesh.cells_around(self, side: Side, turn: Turn) -> Int? {
+  require @has(side)
+  claim if result is some(count) { @has_cells(side, turn, count) }
+  claim every steps: Int {
+    if steps >= 1 and @around(side, turn, steps) == side { result is not none }
+  }
+
   var at = side, count = 0
   loop {
+    invariant count >= 0 and @has(at) and @around(side, turn, count) == at
+    invariant every steps in 1..=count { @around(side, turn, steps) != side }
+
     at = try @twin(@turned(at, turn.step))
     count += 1
     if at == side { return count }

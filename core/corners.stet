@@ -1,0 +1,36 @@
+// Keeps the rule that every finished corner has exactly the requested number of cells.
+
+import ./mesh { Mesh, Side, Turn, crosses_back, gluing_is_kept }
+
+part proofs/corners
+
+// Whether every walk around a corner that comes back does so first after `meeting` steps.
+pub spec fn are_exact(mesh: Mesh, meeting: Int) -> Bool {
+  opaque
+
+  every side: Side {
+    every turn: Turn {
+      every steps: Int {
+        if steps >= 1 and mesh.around(side, turn, steps) == side {
+          mesh.has_cells(side, turn, meeting)
+        }
+      }
+    }
+  }
+}
+
+// Glues two sides, and checks any corner that this finishes.
+pub fn glue(edit mesh: Mesh, a: Side, b: Side, meeting: Int) {
+  claim mesh.extends(old mesh)
+  claim if are_exact(old mesh, meeting) { are_exact(mesh, meeting) }
+
+  spec before = mesh
+  mesh.glue(a, b)
+  for turn in Turn.all {
+    if mesh.cells_around(a, turn) is some(count) and count != meeting {
+      panic("a corner was finished with the wrong number of cells")
+    }
+  }
+
+  proof if are_exact(before, meeting) { gluing_is_checked(before, mesh, a, b, meeting) }
+}
