@@ -1,6 +1,7 @@
 // Laws about several calls. This file is only here for its proofs, and users can't import it.
 
 import ./core/corners
+import ./core/grid
 import ./core/mesh { Turn }
 import ./tilings { Cell, Side, Tiling, View }
 
@@ -42,23 +43,43 @@ pub fn count_cells_at_corner(edit tiling: Tiling<Text>, start: Side, turn: Turn)
   var side = start, count = 0
   loop {
     invariant tiling.shape() == (old tiling).shape() and count >= 0
-    invariant tiling.gluings().around(start, turn, count) == side
+    invariant tiling.grown().mesh.around(start, turn, count) == side
     invariant every steps in 1..=count {
-      tiling.gluings().around(start, turn, steps) is some(via) and via != start
+      tiling.grown().mesh.around(start, turn, steps) is some(via) and via != start
     }
 
-    spec before = tiling.gluings()
+    spec before = tiling.grown().mesh
     side = tiling.cross(tiling.turned(side, turn.step))
     prove every steps in 0..=count {
-      tiling.gluings().around(start, turn, steps) == before.around(start, turn, steps)
+      tiling.grown().mesh.around(start, turn, steps) == before.around(start, turn, steps)
     } by {
-      corners.walk_is_kept(before, tiling.gluings(), start, turn, steps)
+      corners.walk_is_kept(before, tiling.grown().mesh, start, turn, steps)
     }
 
     count += 1
-    prove tiling.gluings().around(start, turn, count) == side
+    prove tiling.grown().mesh.around(start, turn, count) == side
     if side == start { return count }
   }
+}
+
+// Takes as many steps around a corner as it should have cells. That comes back to the same side of
+// the same cell, so no place is grown a second time by going around the other way.
+pub fn walk_around_corner(edit tiling: Tiling<Text>, start: Side, turn: Turn) -> Side {
+  claim if (old tiling).geometry() != :spherical { result == start }
+
+  var side = start
+  for steps in 0..tiling.shape().meeting {
+    invariant tiling.shape() == (old tiling).shape()
+    invariant tiling.grown().mesh.around(start, turn, steps) == side
+    invariant steps == 0 or tiling.grown().mesh.has(start)
+
+    spec before = tiling.grown().mesh
+    side = tiling.cross(tiling.turned(side, turn.step))
+    proof corners.walk_is_kept(before, tiling.grown().mesh, start, turn, steps)
+  }
+
+  proof if tiling.geometry() != :spherical { grid.walk_comes_back(tiling.grown(), start, turn) }
+  side
 }
 
 fn make(edit tiling: Tiling<Text>, call: Call) {

@@ -7,7 +7,7 @@ pub module
 
 import ./core/disk
 import ./core/grid { Grid }
-import ./core/mesh { Mesh }
+import ./core/mesh
 import ./core/rings
 import ./core/routes
 import ./core/shape
@@ -121,8 +121,8 @@ pub spec fn Tiling.leads(self, from: Cell, edge: Int, to: Cell) -> Bool {
   @grid.mesh.leads(from, edge, to)
 }
 
-// The gluings so far, for the laws in proved.stet.
-internal spec fn Tiling.gluings(self) -> Mesh { @grid.mesh }
+// What's been grown so far, for the laws in proved.stet.
+internal spec fn Tiling.grown(self) -> Grid { @grid }
 
 // Returns the side that's `edges` further counterclockwise in the same cell, or clockwise if that's
 // negative.

@@ -19,9 +19,22 @@ pub spec fn are_exact(mesh: Mesh, meeting: Int) -> Bool {
   }
 }
 
+// Whether `later` differs from `earlier` just in that two open sides are glued.
+pub spec fn adds_gluing(earlier: Mesh, later: Mesh, a: Side, b: Side) -> Bool {
+  later.extends(earlier)
+    and later.size == earlier.size
+    and earlier.across(a) is none
+    and earlier.across(b) is none
+    and later.across(a) == b
+    and later.across(b) == a
+    and every side: Side {
+      side == a or side == b or later.across(side) == earlier.across(side)
+    }
+}
+
 // Glues two sides, and checks any corner that this finishes.
 pub fn glue(edit mesh: Mesh, a: Side, b: Side, meeting: Int) {
-  claim mesh.extends(old mesh)
+  claim adds_gluing(old mesh, mesh, a, b)
   claim if are_exact(old mesh, meeting) { are_exact(mesh, meeting) }
 
   spec before = mesh

@@ -13,8 +13,10 @@
 // - If neither of the edge's corners is that full, it's a child with no other parent.
 
 import ./corners
-import ./mesh { Cell, Mesh, Side, Turn, Walk, origin }
+import ./mesh { Cell, Mesh, Side, Turn, Walk, gluing_is_kept, origin }
 import ./shape { Shape }
+
+part proofs/grid
 
 // A cell's parents are across its first edges. The two flanks are the corners at the ends of that
 // run of edges, and each holds the number of cells that its corner has, up to this cell's ring.
@@ -26,7 +28,10 @@ type Plan = join_sibling(Side) | add_child(List<Side>) | finish_first(Walk)
 
 pub type Grid { pub readonly shape: Shape, pub readonly mesh: Mesh, places: List<Place> }
   claim @mesh.sides == @shape.sides
+  claim @places.size == @mesh.size
   claim corners.are_exact(@mesh, @shape.meeting)
+  // Neighbors agree about how full each of their corners is, so none can overfill.
+  claim if is_endless(@shape) { counts_agree(@shape, @mesh, @places) }
 
 pub fn Grid.new(shape: Shape) -> Grid {
   first = Place { ring: 0, parents: 0, flank_before: 1, flank_after: 1 }
@@ -55,12 +60,14 @@ fn Grid.grow_across(edit self, side: Side) {
 
   var waiting: List<Walk> = [Walk { at: side, turn: :clockwise, steps: 1 }]
   while waiting.pop() is some(paused) {
+    invariant every walk in waiting { walk.steps >= 0 }
+
     walk = @mesh.resume(paused)
     if walk.steps == 0 { continue }
 
     waiting.push(walk)
     match @plan(walk.at) {
-      :join_sibling(sibling) => corners.glue(edit @mesh, walk.at, sibling, @shape.meeting)
+      :join_sibling(sibling) => @join_siblings(walk.at, sibling)
       :add_child(parents) => @add_child(parents)
       :finish_first(other) => waiting.push(other)
     }
@@ -68,6 +75,11 @@ fn Grid.grow_across(edit self, side: Side) {
 }
 
 fn Grid.plan(self, side: Side) -> Plan {
+  proved require @mesh.has(side) and @mesh.across(side) is none
+  claim if result is :finish_first(walk) { walk.steps >= 0 }
+  claim if is_endless(@shape) and result is :join_sibling(other) { @are_siblings(side, other) }
+  claim if is_endless(@shape) and result is :add_child(parents) { @are_parents(parents) }
+
   turn = @full_corner(side) else return @plan_child(side)
   walk = @mesh.walk_around(side, turn, @shape.meeting - 1)
   if walk.steps == 0 { :join_sibling(walk.at) } else { :finish_first(walk) }
@@ -75,13 +87,23 @@ fn Grid.plan(self, side: Side) -> Plan {
 
 // Finds all the parents of the child that's across a side, in the order of that child's edges.
 fn Grid.plan_child(self, side: Side) -> Plan {
+  proved require @mesh.has(side) and (not is_endless(@shape) or @leads_out(side))
+  claim result is not :join_sibling(_)
+  claim if result is :finish_first(walk) { walk.steps >= 0 }
+  claim if is_endless(@shape) and result is :add_child(parents) { @are_parents(parents) }
+
   var parents: List<Side> = [side]
-  for turn in Turn.all {
+  for done, turn in Turn.all {
+    invariant if is_endless(@shape) { @has_searched(side, parents, done) }
+
     var parent = side
     while @cells_so_far(parent, turn) == @shape.meeting - 1 {
+      invariant if is_endless(@shape) { @is_searching(side, parents, turn, parent) }
+
       walk = @mesh.walk_around(parent, turn, @shape.meeting - 2)
       if walk.steps > 0 { return :finish_first(walk) }
 
+      proof if is_endless(@shape) { finds_other_parent(self, parent, turn, walk.at) }
       parent = walk.at
       if parent == side { return :add_child(@from_least_address(parents)) }
       if turn == :clockwise { parents.push(parent) } else { parents.insert(0, parent) }
@@ -98,7 +120,16 @@ fn Grid.from_least_address(self, parents: [Side]) -> List<Side> {
   parents[first..] + parents[..first]
 }
 
+fn Grid.join_siblings(edit self, a: Side, b: Side) {
+  proved require not is_endless(@shape) or @are_siblings(a, b)
+  claim @mesh.extends(old @mesh)
+
+  corners.glue(edit @mesh, a, b, @shape.meeting)
+  proof if is_endless(@shape) { siblings_agree(old self, @mesh, a, b) }
+}
+
 fn Grid.add_child(edit self, parents: [Side]) {
+  proved require not is_endless(@shape) or @are_parents(parents)
   claim @mesh.extends(old @mesh)
 
   first = parents[0]
@@ -114,9 +145,12 @@ fn Grid.add_child(edit self, parents: [Side]) {
   proof corners.new_cell_finishes_none(old @mesh, @mesh, @shape.meeting)
   for edge, parent in parents {
     invariant @mesh.extends(old @mesh) and corners.are_exact(@mesh, @shape.meeting)
+    invariant if is_endless(@shape) { adds_child(old @mesh, @mesh, cell, parents[..edge]) }
 
     corners.glue(edit @mesh, Side { cell, edge }, parent, @shape.meeting)
   }
+
+  proof if is_endless(@shape) { child_agrees(old self, @mesh, @places, cell, parents) }
 }
 
 // Counts the cells that one corner of a side has up to the side's own ring, whether or not they've

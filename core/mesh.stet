@@ -93,6 +93,11 @@ pub spec fn Mesh.around(self, from: Side, turn: Turn, steps: Int) -> Side? {
   @across(@beside(try @around(from, turn, steps - 1), turn))
 }
 
+// Whether `next` is the side that a walk around a corner comes to after that many steps.
+pub spec fn Mesh.reaches(self, from: Side, turn: Turn, steps: Int, next: Side) -> Bool {
+  @around(from, turn, steps) is some(end) and @beside(end, turn) == next
+}
+
 // Whether a corner is finished, and has exactly that many cells.
 pub spec fn Mesh.has_cells(self, side: Side, turn: Turn, count: Int) -> Bool {
   count >= 1
@@ -170,13 +175,27 @@ pub fn Mesh.turned(self, side: Side, edges: Int) -> Side {
 
 // Walks around one of a side's corners, away from that side, as far as the glued edges allow.
 pub fn Mesh.walk_around(self, from: Side, turn: Turn, steps: Int) -> Walk {
+  claim if steps >= 0 { result.steps >= 0 }
+  claim if @has(from) and result.steps == 0 { @reaches(from, turn, steps, result.at) }
+
   @resume(Walk { at: @turned(from, turn.step), turn, steps })
 }
 
 // Carries on until the walk has no steps left, or has come to an open side.
 pub fn Mesh.resume(self, walk: Walk) -> Walk {
+  spec from = @beside(walk.at, walk.turn.opposite())
+
+  claim if walk.steps >= 0 { result.steps >= 0 }
+  claim if result.steps > 0 { @has(result.at) and @across(result.at) is none }
+  claim if @has(walk.at) {
+    @reaches(from, walk.turn, walk.steps - result.steps, result.at)
+  }
+
   var at = walk.at, steps = walk.steps
   while steps > 0 and @twin(at) is some(entered) {
+    invariant steps <= walk.steps and (steps >= 0 or walk.steps < 0)
+    invariant if @has(walk.at) { @reaches(from, walk.turn, walk.steps - steps, at) }
+
     at = @turned(entered, walk.turn.step)
     steps -= 1
   }

@@ -48,12 +48,6 @@ proof fn loop_reverses(mesh: Mesh, a: Side, b: Side, turn: Turn, steps: Int) {
   loop_shifts(mesh, mesh.beside(a, turn), turn.opposite(), steps, 1, b)
 }
 
-spec fn adds_gluing(earlier: Mesh, later: Mesh, a: Side, b: Side) -> Bool {
-  later.extends(earlier) and later.across(a) == b and later.across(b) == a and every side: Side {
-    side == a or side == b or later.across(side) == earlier.across(side)
-  }
-}
-
 // Whether a corner has `meeting` cells, if it's finished.
 spec fn is_exact(mesh: Mesh, side: Side, turn: Turn, meeting: Int) -> Bool {
   every steps: Int {
