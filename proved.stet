@@ -2,7 +2,7 @@
 
 import ./core/corners
 import ./core/grid
-import ./core/mesh { Turn }
+import ./core/mesh { Turn, leads_across }
 import ./tilings { Cell, Side, Tiling, View }
 
 // Each of the calls that can change a tiling.
@@ -80,6 +80,26 @@ pub fn walk_around_corner(edit tiling: Tiling<Text>, start: Side, turn: Turn) ->
 
   proof if tiling.geometry() != :spherical { grid.walk_comes_back(tiling.grown(), start, turn) }
   side
+}
+
+// Every cell has a neighbor that's further from the origin, so only a sphere can close up.
+pub fn has_further_neighbor(edit tiling: Tiling<Text>, cell: Cell) -> Bool {
+  claim if (old tiling).geometry() != :spherical { result }
+
+  neighbors = tiling.neighbors(cell)
+  steps = tiling.address(cell).size
+  proof if tiling.geometry() != :spherical {
+    out = tiling.grown().way_out(cell)
+    grid.rings_are_distances(tiling.grown(), Side { cell, edge: 0 })
+    grid.rings_are_distances(tiling.grown(), out)
+    leads_across(tiling.grown().mesh, cell, out.edge, neighbors[out.edge])
+  }
+
+  for neighbor in neighbors {
+    if tiling.address(neighbor).size == steps + 1 { return true }
+  }
+
+  false
 }
 
 fn make(edit tiling: Tiling<Text>, call: Call) {

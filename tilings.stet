@@ -195,9 +195,21 @@ pub fn Tiling.cell_at(edit self, address: [Int]) -> Cell? {
   claim (result is none) == any edge in address { edge < 0 or edge >= @shape().sides }
   claim if result is none { identical(self, old self) }
 
+  // No way of getting to a cell is shorter than its address.
+  claim if result is some(found) and @geometry() != :spherical {
+    @address(found).size <= address.size
+  }
+
   if not address.all(edge => 0 <= edge < @shape().sides) { return none }
   var cell = origin
-  for edge in address { cell = @neighbor(cell, edge) }
+  for steps, edge in address {
+    invariant @has(cell) and (@geometry() == :spherical or @grid.ring_of(cell) <= steps)
+
+    spec exit = Side { cell, edge }
+    cell = @neighbor(cell, edge)
+    proof if @geometry() != :spherical { grid.rings_are_distances(@grid, exit) }
+  }
+
   cell
 }
 

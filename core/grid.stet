@@ -33,6 +33,9 @@ pub type Grid { pub readonly shape: Shape, pub readonly mesh: Mesh, places: List
   // Neighbors agree about how full each of their corners is, so none can overfill.
   claim if is_endless(@shape) { counts_agree(@shape, @mesh, @places) }
 
+// The proofs about counting leave out the five spheres, whose far sides break the pattern.
+spec fn is_endless(shape: Shape) -> Bool { shape.geometry() != :spherical }
+
 pub fn Grid.new(shape: Shape) -> Grid {
   first = Place { ring: 0, parents: 0, flank_before: 1, flank_after: 1 }
   Grid { shape, mesh: Mesh(shape.sides), places: [first] }
@@ -46,7 +49,7 @@ pub fn Grid.cross(edit self, side: Side) -> Side {
     if (old @mesh).joins(side, other) { result == other and identical(self, old self) }
   }
 
-  claim @mesh.extends(old @mesh)
+  claim @mesh.extends(old @mesh) and (old @places).is_prefix_of(@places)
 
   if @mesh.twin(side) is some(entered) { return entered }
   @grow_across(side)
@@ -56,7 +59,7 @@ pub fn Grid.cross(edit self, side: Side) -> Side {
 // One missing cell can need another, all the way back to the origin. That can be too deep for
 // recursion, so the walks that are waiting are kept in a list.
 fn Grid.grow_across(edit self, side: Side) {
-  claim @mesh.extends(old @mesh)
+  claim @mesh.extends(old @mesh) and (old @places).is_prefix_of(@places)
 
   var waiting: List<Walk> = [Walk { at: side, turn: :clockwise, steps: 1 }]
   while waiting.pop() is some(paused) {
@@ -130,7 +133,7 @@ fn Grid.join_siblings(edit self, a: Side, b: Side) {
 
 fn Grid.add_child(edit self, parents: [Side]) {
   proved require not is_endless(@shape) or @are_parents(parents)
-  claim @mesh.extends(old @mesh)
+  claim @mesh.extends(old @mesh) and (old @places).is_prefix_of(@places)
 
   first = parents[0]
   last = parents[parents.size - 1]
@@ -189,9 +192,16 @@ pub fn Grid.entrance(self, cell: Cell) -> Side {
 
 // Returns the edges to cross to get from the origin to a cell, by way of its first parents.
 pub fn Grid.address(self, cell: Cell) -> List<Int> {
+  require cell.number < @mesh.size
+  claim if is_endless(@shape) { result.size == @ring_of(cell) }
+
   var edges = List<Int>(), at = cell
   while at != origin {
+    invariant at.number < @mesh.size
+    invariant if is_endless(@shape) { edges.size + @ring_of(at) == @ring_of(cell) }
+
     entrance = @entrance(at)
+    proof if is_endless(@shape) { rings_are_distances(self, Side { cell: at, edge: 0 }) }
     edges.push(entrance.edge)
     at = entrance.cell
   }

@@ -34,7 +34,7 @@ const open = -1
 // `twins` has a slot for each side of each cell, which holds the slot that it's glued to.
 pub type Mesh { pub readonly sides: Int, pub readonly size: Size, twins: List<Int> }
   where sides >= 3
-  claim @twins.size == @size * @sides
+  claim @size >= 1 and @twins.size == @size * @sides
   claim every slot, twin in @twins {
     twin == open or (0 <= twin < @twins.size and @twins[twin] == slot)
   }
@@ -121,6 +121,11 @@ pub proof fn crosses_back(mesh: Mesh, side: Side) {
 pub proof fn gluing_is_kept(earlier: Mesh, later: Mesh, side: Side) {
   require later.extends(earlier)
   claim if earlier.across(side) is some(other) { later.across(side) == other }
+}
+
+pub proof fn leads_across(mesh: Mesh, from: Cell, edge: Int, to: Cell) {
+  require mesh.leads(from, edge, to)
+  claim mesh.across(Side { cell: from, edge }) is some(entered) and entered.cell == to
 }
 
 pub fn Mesh.has(self, side: Side) -> Bool { side.cell.number < @size and 0 <= side.edge < @sides }

@@ -2,11 +2,10 @@
 //
 // A cell's Place says where the cell stands around each of its corners. Those positions rise by 2
 // with each step around a corner, so they have to start again before `meeting` steps are up. They
-// only do that at a gluing which has finished the corner.
+// only do that at a gluing which has finished the corner. The same positions say how the ring
+// changes around a corner, which shows that a cell's ring is its distance from the origin.
 
 part of grid
-
-spec fn is_endless(shape: Shape) -> Bool { shape.geometry() != :spherical }
 
 // Where a cell stands around one of a side's corners, for a walk that turns that way. The walk
 // passes the corner's innermost point at 0, and its outermost at `meeting`.
@@ -54,11 +53,20 @@ spec fn position_of(shape: Shape, places: [Place], side: Side, turn: Turn) -> In
   place.position(shape, side.edge, turn)
 }
 
-// Whether a step around a corner raises the position by 2, or else starts again at a finished
-// corner.
+spec fn ring_in(places: [Place], cell: Cell) -> Int { places.get(cell.number)?.ring else 0 }
+
+// How far a corner's innermost point is from the origin, in half rings, as one of its cells sees
+// it.
+spec fn depth_of(shape: Shape, places: [Place], side: Side, turn: Turn) -> Int {
+  2 * ring_in(places, side.cell) - position_of(shape, places, side, turn).abs()
+}
+
+// Whether a step around a corner keeps its depth, and either raises the position by 2 or starts
+// again at a finished corner.
 spec fn step_agrees(shape: Shape, mesh: Mesh, places: [Place], side: Side, turn: Turn) -> Bool {
   next = mesh.across(mesh.beside(side, turn)) else return true
   rise = position_of(shape, places, next, turn) - position_of(shape, places, side, turn)
+  if depth_of(shape, places, next, turn) != depth_of(shape, places, side, turn) { return false }
   rise == 2 or (rise == 2 - 2 * shape.meeting and mesh.around(side, turn, shape.meeting) == side)
 }
 
@@ -67,6 +75,8 @@ spec fn counts_agree(shape: Shape, mesh: Mesh, places: [Place]) -> Bool {
   places.size == mesh.size
     and mesh.sides == shape.sides
     and (every place in places { place.is_possible(shape) })
+    and (every number, place in places { (place.parents == 0) == (number == 0) })
+    and ring_in(places, origin) == 0
     and (every side: Side {
       if mesh.has(side) and side.edge < places[side.cell.number].parents {
         mesh.across(side) is not none
@@ -106,6 +116,7 @@ spec fn Grid.is_run(self, parents: [Side]) -> Bool {
 spec fn Grid.are_partners(self, a: Side, b: Side, turn: Turn) -> Bool {
   @is_shared(a, turn)
     and @is_shared(b, turn.opposite())
+    and ring_in(@places, a.cell) == ring_in(@places, b.cell)
     and not @is_shared(a, turn.opposite())
     and not @is_shared(b, turn)
     and @mesh.reaches(a, turn, @shape.meeting - 2, b)
@@ -166,6 +177,8 @@ proof fn walk_agrees(grid: Grid, from: Side, turn: Turn, steps: Int, end: Side) 
   claim rise == 2 * steps
     or (rise == 2 * (steps - grid.shape.meeting)
       and grid.mesh.around(end, turn, grid.shape.meeting) == end)
+  claim depth_of(grid.shape, grid.places, end, turn)
+    == depth_of(grid.shape, grid.places, from, turn)
 
   if steps > 0 and grid.mesh.around(from, turn, steps - 1) is some(before) {
     walk_agrees(grid, from, turn, steps - 1, before)
@@ -186,6 +199,29 @@ pub proof fn walk_comes_back(grid: Grid, from: Side, turn: Turn) {
     corners.walk_reverses(grid.mesh, from, turn, grid.shape.meeting, end)
     corners.walk_reverses(grid.mesh, end, turn, grid.shape.meeting, end)
   }
+}
+
+// The first of a cell's sides that leads to a child.
+pub spec fn Grid.way_out(self, cell: Cell) -> Side {
+  place = @places.get(cell.number) else return Side { cell, edge: 0 }
+  Side {
+    cell,
+    edge: min(place.parents, 2) + if place.flank_after == @shape.meeting { 1 } else { 0 },
+  }
+}
+
+// A step changes the ring by at most 1, and each cell has a way in and a way out.
+pub proof fn rings_are_distances(grid: Grid, side: Side) {
+  require is_endless(grid.shape), grid.mesh.has(side)
+  claim grid.mesh.has(grid.way_out(side.cell))
+  claim if grid.mesh.across(side) is some(next) {
+    rise = grid.ring_of(next.cell) - grid.ring_of(side.cell)
+    -1 <= rise <= 1
+      and (rise == -1 or side.edge != 0 or side.cell == origin)
+      and (rise == 1 or side != grid.way_out(side.cell))
+  }
+
+  prove crossing_agrees(grid.shape, grid.mesh, grid.places, side)
 }
 
 proof fn finds_other_parent(grid: Grid, parent: Side, turn: Turn, other: Side) {
@@ -274,6 +310,7 @@ proof fn child_agrees(grid: Grid, later: Mesh, places: [Place], cell: Cell, pare
   require is_endless(grid.shape), grid.are_parents(parents)
   require adds_child(grid.mesh, later, cell, parents)
   require places.size == grid.places.size + 1, grid.places.is_prefix_of(places)
+  require places[cell.number].ring == ring_in(grid.places, parents[0].cell) + 1
   require places[cell.number].parents == parents.size
   require places[cell.number].flank_before == 3 - grid.position(parents[0], :counterclockwise)
   require places[cell.number].flank_after
