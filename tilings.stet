@@ -58,7 +58,17 @@ pub fn Tiling.geometry(self) -> Geometry {
 }
 
 // Returns the number of cells that have been grown so far.
-pub fn Tiling.size(self) -> Size { @grid.mesh.size }
+pub fn Tiling.size(self) -> Size {
+  spec sides = @shape().sides
+  spec meeting = @shape().meeting
+
+  // A sphere stops growing. By Euler's formula, the two are equal once it's covered.
+  claim if @geometry() == :spherical {
+    result * (2 * sides + 2 * meeting - sides * meeting) <= 4 * meeting
+  }
+
+  @grid.mesh.size
+}
 
 // Says whether this tiling has a cell with that number. It can't tell which tiling a cell came
 // from.

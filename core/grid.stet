@@ -14,7 +14,7 @@
 
 import ./corners
 import ./mesh { Cell, Mesh, Side, Turn, Walk, gluing_is_kept, origin }
-import ./shape { Shape }
+import ./shape { Shape, sphere_cells }
 
 part proofs/grid
 
@@ -30,6 +30,7 @@ pub type Grid { pub readonly shape: Shape, pub readonly mesh: Mesh, places: List
   claim @mesh.sides == @shape.sides
   claim @places.size == @mesh.size
   claim corners.are_exact(@mesh, @shape.meeting)
+  claim if sphere_cells(@shape.sides, @shape.meeting) is some(all) { @mesh.size <= all }
   // Neighbors agree about how full each of their corners is, so none can overfill.
   claim if is_endless(@shape) { counts_agree(@shape, @mesh, @places) }
 
@@ -134,6 +135,8 @@ fn Grid.join_siblings(edit self, a: Side, b: Side) {
 fn Grid.add_child(edit self, parents: [Side]) {
   proved require not is_endless(@shape) or @are_parents(parents)
   claim @mesh.extends(old @mesh) and (old @places).is_prefix_of(@places)
+
+  if @mesh.size == sphere_cells(@shape.sides, @shape.meeting) { panic("a sphere didn't close up") }
 
   first = parents[0]
   last = parents[parents.size - 1]

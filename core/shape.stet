@@ -37,3 +37,13 @@ pub fn Shape.geometry(self) -> Geometry {
     else => :hyperbolic
   }
 }
+
+// How many cells it takes to cover a sphere. The other tilings have no end.
+pub table sphere_cells(sides: Int, meeting: Int) -> Int? {
+  3 | 3 => 4
+  4 | 3 => 6
+  3 | 4 => 8
+  5 | 3 => 12
+  3 | 5 => 20
+  _ | _ => none
+}
