@@ -120,6 +120,13 @@ test "three cells of a tetrahedron each border a third of the rim" (turns: List<
   }
 }
 
+test "however finely a tetrahedron is drawn, only its far corner is on the rim" {
+  var tiling = Tiling(3, 3)
+  for outline in tiling.outlines(View { segments: 5000 }, 1)[1..] {
+    expect outline.edges.sum(line => line.count(is_on_rim)) == 2
+  }
+}
+
 test "one cell's outline is the same as it is among the others" (turns: List<u8>) {
   var tiling = Tiling(each(3..=6), each(3..=6))
   view = View { center: wander(edit tiling, origin, turns), rotation: -2.0, segments: 2 }
@@ -166,7 +173,8 @@ test "extreme numbers still give points on the disk" {
 }
 
 test "after a pan, the old center is straight behind" (edges: List<u8>) {
-  var tiling = Tiling(each(4, 5, 7), each(3, 4)), view = View { rotation: 0.5, segments: 3 }
+  var tiling = Tiling(each(3, 4, 5, 7, 12), each(3, 4))
+  var view = View { rotation: each(0.5, 1e300), segments: 3 }
   for pick in edges {
     edge = Int(pick) % tiling.shape().sides
     ahead = tiling.outline(view, tiling.neighbor(view.center, edge))
