@@ -90,7 +90,6 @@ pub fn has_further_neighbor(edit tiling: Tiling<Text>, cell: Cell) -> Bool {
   steps = tiling.address(cell).size
   proof if tiling.geometry() != :spherical {
     out = tiling.grown().way_out(cell)
-    grid.rings_are_distances(tiling.grown(), Side { cell, edge: 0 })
     grid.rings_are_distances(tiling.grown(), out)
     leads_across(tiling.grown().mesh, cell, out.edge, neighbors[out.edge])
   }

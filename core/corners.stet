@@ -1,6 +1,6 @@
 // Keeps the rule that every finished corner has exactly the requested number of cells.
 
-import ./mesh { Mesh, Side, Turn, crosses_back, gluing_is_kept }
+import ./mesh { Mesh, Side, Turn, crosses_back }
 
 part proofs/corners
 

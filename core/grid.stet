@@ -13,7 +13,7 @@
 // - If neither of the edge's corners is that full, it's a child with no other parent.
 
 import ./corners
-import ./mesh { Cell, Mesh, Side, Turn, Walk, gluing_is_kept, origin }
+import ./mesh { Cell, Mesh, Side, Turn, Walk, origin }
 import ./shape { Shape, sphere_cells }
 
 part proofs/grid
@@ -200,7 +200,6 @@ pub fn Grid.address(self, cell: Cell) -> List<Int> {
 
   var edges = List<Int>(), at = cell
   while at != origin {
-    invariant at.number < @mesh.size
     invariant if is_endless(@shape) { edges.size + @ring_of(at) == @ring_of(cell) }
 
     entrance = @entrance(at)

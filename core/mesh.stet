@@ -118,11 +118,6 @@ pub proof fn crosses_back(mesh: Mesh, side: Side) {
   claim if mesh.across(side) is some(other) { mesh.across(other) == side }
 }
 
-pub proof fn gluing_is_kept(earlier: Mesh, later: Mesh, side: Side) {
-  require later.extends(earlier)
-  claim if earlier.across(side) is some(other) { later.across(side) == other }
-}
-
 pub proof fn leads_across(mesh: Mesh, from: Cell, edge: Int, to: Cell) {
   require mesh.leads(from, edge, to)
   claim mesh.across(Side { cell: from, edge }) is some(entered) and entered.cell == to
@@ -198,9 +193,6 @@ pub fn Mesh.resume(self, walk: Walk) -> Walk {
 
   var at = walk.at, steps = walk.steps
   while steps > 0 and @twin(at) is some(entered) {
-    invariant steps <= walk.steps and (steps >= 0 or walk.steps < 0)
-    invariant if @has(walk.at) { @reaches(from, walk.turn, walk.steps - steps, at) }
-
     at = @turned(entered, walk.turn.step)
     steps -= 1
   }

@@ -8,7 +8,6 @@ pub proof fn walk_is_kept(earlier: Mesh, later: Mesh, from: Side, turn: Turn, st
 
   if steps > 0 and earlier.around(from, turn, steps - 1) is some(before) {
     walk_is_kept(earlier, later, from, turn, steps - 1)
-    gluing_is_kept(earlier, later, earlier.beside(before, turn))
   }
 }
 
@@ -44,7 +43,6 @@ proof fn loop_reverses(mesh: Mesh, a: Side, b: Side, turn: Turn, steps: Int) {
   claim mesh.around(b, turn.opposite(), steps) == b
 
   walk_reverses(mesh, a, turn, steps, a)
-  prove mesh.around(mesh.beside(a, turn), turn.opposite(), 1) == b
   loop_shifts(mesh, mesh.beside(a, turn), turn.opposite(), steps, 1, b)
 }
 
@@ -81,7 +79,6 @@ proof fn count_shifts(mesh: Mesh, side: Side, turn: Turn, steps: Int, shift: Int
   if mesh.around(side, turn, shift) is some(via) and is_exact(mesh, via, turn, count) {
     walk_splits(mesh, side, turn, shift, steps - shift)
     loop_shifts(mesh, side, turn, steps, shift, via)
-    prove mesh.has_cells(via, turn, count)
     loop_shifts(mesh, via, turn, count, steps - shift, side)
     prove every n in 1..count { mesh.around(side, turn, n) != side } by {
       loop_shifts(mesh, side, turn, n, shift, via)
@@ -107,16 +104,6 @@ proof fn walk_is_old(
   claim earlier.around(from, turn, steps) == later.around(from, turn, steps)
 
   if steps > 0 { walk_is_old(earlier, later, a, b, from, turn, steps - 1) }
-}
-
-proof fn corner_stays_finished(earlier: Mesh, later: Mesh, side: Side, turn: Turn, count: Int) {
-  require later.extends(earlier), earlier.has_cells(side, turn, count)
-  claim later.has_cells(side, turn, count)
-
-  prove every n in 1..=count { later.around(side, turn, n) == earlier.around(side, turn, n) } by {
-    walk_splits(earlier, side, turn, n, count - n)
-    walk_is_kept(earlier, later, side, turn, n)
-  }
 }
 
 // A gluing can only finish the corners at its own two ends.
@@ -145,7 +132,6 @@ proof fn gluing_is_checked(earlier: Mesh, later: Mesh, a: Side, b: Side, meeting
       }
 
       walk_is_old(earlier, later, a, b, side, turn, steps)
-      corner_stays_finished(earlier, later, side, turn, meeting)
     }
   }
 }

@@ -183,7 +183,6 @@ proof fn walk_agrees(grid: Grid, from: Side, turn: Turn, steps: Int, end: Side) 
   if steps > 0 and grid.mesh.around(from, turn, steps - 1) is some(before) {
     walk_agrees(grid, from, turn, steps - 1, before)
     prove step_agrees(grid.shape, grid.mesh, grid.places, before, turn)
-    prove grid.mesh.around(before, turn, 1) == end
     corners.loop_shifts(grid.mesh, before, turn, grid.shape.meeting, 1, end)
   }
 }
@@ -258,8 +257,6 @@ proof fn new_crossings_suffice(grid: Grid, later: Mesh, places: [Place]) {
   } by {
     crossed = later.beside(side, turn)
     if later.has(side) and grid.mesh.across(crossed) is not none {
-      prove step_agrees(grid.shape, grid.mesh, grid.places, side, turn)
-      gluing_is_kept(grid.mesh, later, crossed)
       corners.walk_is_kept(grid.mesh, later, side, turn, grid.shape.meeting)
     } else if later.has(side) and later.across(crossed) is not none {
       prove crossing_agrees(grid.shape, later, places, crossed)
@@ -276,7 +273,6 @@ proof fn corner_is_finished(mesh: Mesh, a: Side, b: Side, turn: Turn, meeting: I
   claim mesh.around(before_a, turn.opposite(), meeting) == before_a
   claim mesh.around(before_b, turn, meeting) == before_b
 
-  prove mesh.around(a, turn, meeting) == a
   corners.walk_reverses(mesh, a, turn, meeting, a)
   corners.loop_shifts(mesh, a, turn, meeting, meeting - 1, before_b)
 }
@@ -322,6 +318,8 @@ proof fn child_agrees(grid: Grid, later: Mesh, places: [Place], cell: Cell, pare
   if parents.size == 2 {
     (first, second) = (Side { cell, edge: 0 }, Side { cell, edge: 1 })
     corners.walk_is_kept(grid.mesh, later, parents[0], :clockwise, meeting - 2)
+
+    // The child is the one cell that this corner lacked.
     prove later.reaches(parents[0], :clockwise, meeting - 1, first)
     corner_is_finished(later, parents[0], first, :clockwise, meeting)
     corners.walk_reverses(later, second, :clockwise, meeting, second)
