@@ -106,9 +106,7 @@ pub fn Tiling.remove(edit self, cell: Cell) -> T? {
 
 // Returns the cells that have a value, in the order that they were grown.
 pub fn Tiling.occupied(self) -> List<Cell> {
-  claim every cell: Cell {
-    if @has(cell) { result.has(cell) == (@get(cell) is not none) }
-  }
+  claim every cell: Cell { result.has(cell) == (@has(cell) and @get(cell) is not none) }
 
   @attached.keys().sorted()
 }
