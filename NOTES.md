@@ -24,6 +24,7 @@
 - Edge 0 of every cell but the origin leads one ring nearer to the origin.
 - Edge numbers and addresses get saved by users, so they mustn't change between versions.
 - `cell_at` accepts any list of edges, shortest or not. If a number isn't an edge, it returns none.
+- Where a ring starts, and which of several shortest routes I get, don't depend on what's grown.
 - A route ignores what's attached to cells, so it doesn't avoid obstacles.
 - Past the far side of a sphere, `ring` is empty, and `rings` and `outlines` stop early.
 - On a sphere, the cell that's opposite the view's center has two borders, its edges and the rim, and

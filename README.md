@@ -63,25 +63,49 @@ the heptagons has 849,751 cells. In the plane, a cell that's n steps from the or
 n²/4 others, and a route or a distance of n steps can need as many for a moment.
 
 ## What's proved
-- The geometry is the one that the angles at a corner call for.
+For every shape:
+- A tiling is refused just when a number is under 3. Otherwise it has the shape that you asked for
+  and keeps it, and `geometry` is the one that the angles at a corner call for.
 - Crossing an edge and crossing back returns to the same cell, and an edge always leads to the same
-  neighbor, whatever calls are made in between (proved.stet).
+  neighbor, whatever calls are made in between.
+- `neighbors` and `panned` go across the edges that they should, and `turned` stays in its cell and
+  counts around it. A pan changes only the view's center and rotation.
 - Each step of a route crosses the edge that it names, and the first starts where you asked.
-- A value stays on its cell until you change or remove it. Growth and changes to other cells leave
-  it alone.
+- `cell_at` returns none just when a number isn't an edge, and then it grows nothing.
+- A cell starts with no value, and a value stays on its cell until you change or remove it. Growth
+  and changes to other cells leave it alone, and `occupied` lists just the cells that have one.
 
-The proofs cover calls that return, and are checked for tilings of Text. That no call panics or runs
-forever on valid input is only tested.
+For the plane and every hyperbolic tiling, but not for the five spheres:
+- As many steps around a corner as there should be cells bring you back to the same side of the same
+  cell. So going around a corner the other way never grows a second copy of a place.
+- The tiling never closes: every cell has a neighbor whose address is one step longer.
+- No list of edges that leads to a cell is shorter than its address.
+
+The laws about several calls are in proved.stet. The proofs cover calls that return, and are checked
+for particular types of value, such as Text. That no call panics or runs forever on valid input is
+only tested.
 
 ## What's checked at run time
-These panic if they fail: that each corner has exactly the requested number of cells when it's
-finished, that no edge is glued twice (which the proof about crossing back relies on), that a route
-ends where you asked, and that the tiling has the cells and edges that you pass.
+These panic if they fail:
+- Each corner has exactly the requested number of cells when it's finished. That's checked at every
+  gluing, and it's proved that no finished corner escapes the check.
+- A sphere never has more than its 4, 6, 8, 12 or 20 cells. That's checked at every new cell, and
+  it's proved that none escapes the check.
+- No edge is glued twice, which the proofs about crossing back and about corners rely on.
+- A route ends where you asked.
+- The tiling has the cells and edges that you pass.
 
 ## What's only tested
-- One place is one cell. That's compared with an exact model made of rotation matrices, for all
-  shapes up to 12 sides and 12 at a corner, and on scattered and long walks for the smaller ones.
-- The five spheres close up, with 4, 6, 8, 12 and 20 cells.
-- Rings hold just the cells at their distance, routes are shortest, and addresses don't depend on
-  the order of growth.
-- Outlines lie on the disk and meet along their edges, to within rounding, and a sphere's cover it.
+- Two different places are never one cell, and any two routes to one place end in one cell, where
+  the proof only goes around a single corner. Both are compared with an exact model made of rotation
+  matrices, for all shapes up to 12 sides and 12 at a corner, and on scattered and long walks for
+  the smaller ones.
+- The five spheres close up. Every step is tried from every set of gluings that growth can reach.
+- Rings hold just the cells at their distance and go counterclockwise, routes are shortest, and a
+  cell's address leads to it.
+- Addresses, the order of a ring and the choice among shortest routes don't depend on what's been
+  grown.
+- Edge numbers and addresses stay as users saved them. Every edge of the spheres is pinned, and
+  hundreds of cells in each of 22 other shapes.
+- Outlines lie on the disk and meet along their edges, to within rounding. Their borders follow
+  those edges, a sphere's cover the disk, and a pan doesn't spin the picture.
