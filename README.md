@@ -60,7 +60,8 @@ that you can ask for. A million cells take about a third of a second to grow.
 A step also grows the cells on the shortest routes back to the origin. In a hyperbolic tiling those
 are few, so walks and routes of a million steps are fine, but rings grow exponentially: ring 13 of
 the heptagons has 849,751 cells. In the plane, a cell that's n steps from the origin can need about
-n²/4 others, and a route or a distance of n steps can need as many for a moment.
+n²/4 others, and a route or a distance of n steps can need at least as many for a moment. Between
+nearby cells, a route, a distance or an outline stays quick however far they are from the origin.
 
 ## What's proved
 For every shape:

@@ -1,4 +1,4 @@
-// Finds shortest routes without a search, whose cost would be exponential in a hyperbolic tiling.
+// Finds shortest routes without relying on a search, whose cost can be exponential in the distance.
 //
 // A grid knows the shortest way from its origin to each cell, and a regular tiling looks the same
 // from everywhere. So any walk between two cells can be repeated in a scratch grid whose origin
@@ -22,7 +22,9 @@ pub fn distance(grid: Grid, from: Cell, to: Cell) -> Size {
 
 pub fn shortest(edit grid: Grid, from: Cell, to: Cell) -> Route {
   (scratch, target) = recentered(grid, from, to)
-  route = follow(edit grid, from, turns_between(scratch, origin, target))
+
+  // An address enters each cell by its edge 0, so its edges are also its turns.
+  route = follow(edit grid, from, scratch.address(target))
   if route.cells.last() != to { panic("a walk ends in the same place in every grid") }
   route
 }
@@ -34,13 +36,20 @@ fn recentered(grid: Grid, center: Cell, other: Cell) -> (Grid, Cell) {
   (scratch, cells[cells.size - 1])
 }
 
-// Returns a walk between two cells, by way of the ancestor that their first parents have in common.
-// Two grids number a place's edges differently, so each step is given as the number of edges to
-// turn from the side that the walk came in by. The first is counted from edge 0.
+// Returns a walk between two cells. Two grids number a place's edges differently, so each step is
+// given as the number of edges to turn from the side that the walk came in by. The first is counted
+// from edge 0.
+//
+// It climbs to the ancestor that their first parents have in common, but even for neighbors that
+// can be as far back as the origin. So a search keeps pace with the climb, and the first to finish
+// gives the walk.
 fn turns_between(grid: Grid, from: Cell, to: Cell) -> List<Int> {
   var inward = List<Int>(), outward = List<Int>()
-  var start = Side { cell: from, edge: 0 }, end = to
+  var start = Side { cell: from, edge: 0 }, end = to, search = Search(to)
   while start.cell != end {
+    search.advance(grid)
+    if search.has_reached(from) { return search.turns_from(grid, from) }
+
     if grid.ring_of(start.cell) > grid.ring_of(end) {
       inward.push(-start.edge)
       start = grid.entrance(start.cell)
@@ -55,6 +64,43 @@ fn turns_between(grid: Grid, from: Cell, to: Cell) -> List<Int> {
   outward.reverse()
   if not outward.is_empty() { outward[0] -= start.edge }
   inward + outward
+}
+
+// A breadth-first search outward from a goal, along the edges that are already glued. `exits` has
+// the edge that leads toward the goal from each cell that's been reached, or none for the goal.
+type Search { exits: Map<Cell, Int?>, waiting: Deque<Cell> }
+
+fn Search.new(goal: Cell) -> Search {
+  var search = Search { exits: Map(), waiting: Deque() }
+  search.reach(goal, none)
+  search
+}
+
+fn Search.has_reached(self, cell: Cell) -> Bool { @exits.has(cell) }
+
+fn Search.reach(edit self, cell: Cell, exit: Int?) {
+  @exits[cell] = exit
+  @waiting.push_back(cell)
+}
+
+// Looks across the edges of one more cell.
+fn Search.advance(edit self, grid: Grid) {
+  cell = @waiting.pop_front() else panic("all the cells of a grid are connected")
+  for edge in 0..grid.shape.sides {
+    entered = grid.mesh.twin(Side { cell, edge }) else continue
+    if not @has_reached(entered.cell) { @reach(entered.cell, entered.edge) }
+  }
+}
+
+// Returns the walk to the goal from a cell that's been reached.
+fn Search.turns_from(self, grid: Grid, from: Cell) -> List<Int> {
+  var turns = List<Int>(), entered = Side { cell: from, edge: 0 }
+  while @exits.get(entered.cell) is some(some(edge)) {
+    turns.push(edge - entered.edge)
+    entered = grid.mesh.twin(Side { ..entered, edge }) else panic("a search follows glued edges")
+  }
+
+  turns
 }
 
 fn follow(edit grid: Grid, from: Cell, turns: [Int]) -> Route {

@@ -31,6 +31,20 @@ fn walks_far_and_returns() -> Bool {
   cell == origin and home.edges.size == tiling.address(side.cell).size and tiling.size() < 2_000_000
 }
 
+// This would take hours if the work at each step grew with the distance from the origin.
+fn looks_around_on_the_way(sides: Int, meeting: Int, turn: Int) -> Bool {
+  var tiling = Tiling(sides, meeting), side = Side { cell: origin, edge: 0 }
+  for _ in 0..100_000 {
+    side = tiling.cross(tiling.turned(side, turn))
+    for neighbor in tiling.neighbors(side.cell) {
+      if tiling.distance(side.cell, neighbor) != 1 { return false }
+      if tiling.route(neighbor, side.cell).edges.size != 1 { return false }
+    }
+  }
+
+  true
+}
+
 fn draws_heptagons() -> Bool {
   var tiling = Tiling(7, 3)
   outlines = tiling.outlines(View {}, 10)
@@ -43,6 +57,8 @@ fn main() -> u8 {
     run("13 rings of heptagons", grows_heptagons),
     run("700 rings of squares", grows_squares),
     run("a million steps and the route home", walks_far_and_returns),
+    run("routes to neighbors along a row of squares", () => looks_around_on_the_way(4, 4, 2)),
+    run("routes to neighbors along a row of pentagons", () => looks_around_on_the_way(5, 4, 3)),
     run("outlines of 10 rings of heptagons", draws_heptagons),
   ]
 
