@@ -104,6 +104,24 @@ test "the far cell of a sphere is the band between its edges and the rim" (turns
   expect far.borders[0] == along_edges(far) and far.borders[1].all(is_on_rim)
 }
 
+// This is positive if the point is on the left of the line from a to b.
+fn leftness(a: Point, b: Point, point: Point) -> F64 {
+  (b.x - a.x) * (point.y - a.y) - (b.y - a.y) * (point.x - a.x)
+}
+
+fn lines(border: [Point]) -> List<(Point, Point)> {
+  List.filled_by(border.size, i => (border[i], border[(i + 1) % border.size]))
+}
+
+test "the far cell's rim goes around its edges, even in a coarse picture that's turned" {
+  (meeting, segments) = each((4, 1), (5, 1), (5, 2))
+  var tiling = Tiling(3, meeting)
+  far = try tiling.outlines(View { rotation: 0.5, segments }, 99).last()
+  for (a, b) in lines(far.borders[1]) {
+    expect far.borders[0].all(point => leftness(a, b, point) > 0.0)
+  }
+}
+
 test "three cells of a tetrahedron each border a third of the rim" (turns: List<u8>) {
   var tiling = Tiling(3, 3)
   view = View { center: wander(edit tiling, origin, turns), rotation: 1.0, segments: 4 }
