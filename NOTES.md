@@ -8,6 +8,9 @@
   asked for, since otherwise 30 steps among seven-sided cells would need trillions of them.
 - **How do the sphere and the plane go on a disk?** The spec doesn't say. Each is shown whole, so
   the plane looks as it would through a fisheye lens.
+- **Should a view insist on enough segments?** It draws as few as it's asked for. With one, three
+  cells of an icosahedron come out inside out, under the far cell. With up to three, a `middle` can
+  lie outside its border. Refusing or raising the number would cost users their plain polygons.
 
 ## Rules that always hold
 1. If I cross an edge and cross back, I'm in the cell that I left, and a cell's neighbors never change.

@@ -122,6 +122,31 @@ test "the far cell's rim goes around its edges, even in a coarse picture that's 
   }
 }
 
+// Lines that only touch, as those of neighboring cells do, don't count.
+fn has_crossing(borders: [List<Point>]) -> Bool {
+  all = borders.flat_map(lines)
+  all.any(((a, b)) => all.any(((c, d)) => separates(a, b, c, d) and separates(c, d, a, b)))
+}
+
+// Whether the line through a and b passes between c and d.
+fn separates(a: Point, b: Point, c: Point, d: Point) -> Bool {
+  (one, other) = (leftness(a, b, c), leftness(a, b, d))
+  min(one, other) < -1e-9 and max(one, other) > 1e-9
+}
+
+test "borders don't cross, however coarse or turned the picture" (turns: List<u8>, degrees: u16) {
+  (sides, meeting, segments) = (each(3..=6), each(3..=6), each(1..=3))
+  var tiling = Tiling(sides, meeting)
+  rotation = F64(degrees).to_radians()
+  view = View { center: wander(edit tiling, origin, turns.first_items(8)), rotation, segments }
+  outlines = tiling.outlines(view, if tiling.geometry() == :spherical { 99 } else { 1 })
+  expect not outlines.any(outline => has_crossing(outline.borders))
+
+  // Straight lines between an icosahedron's corners cross wherever the rim is. See NOTES.md.
+  expect has_crossing(outlines.flat_map(outline => outline.borders))
+    == ((sides, meeting, segments) == (3, 5, 1))
+}
+
 test "three cells of a tetrahedron each border a third of the rim" (turns: List<u8>) {
   var tiling = Tiling(3, 3)
   view = View { center: wander(edit tiling, origin, turns), rotation: 1.0, segments: 4 }
