@@ -108,7 +108,8 @@ fn Pen.draw(self, cell: Cell, frame: Motion) -> Outline {
   if @space.project(frame, zero) is some(middle) {
     Outline { cell, middle, edges, borders: [border] }
   } else {
-    whole_rim = rim(0.0, tau, border.size)
+    // The rim is drawn as straight lines too. Starting beyond a corner keeps them off the edges.
+    whole_rim = rim(angle_of(border[0]), tau, border.size)
     Outline { cell, middle: unit(0.0), edges, borders: [border, whole_rim] }
   }
 }
