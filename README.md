@@ -72,7 +72,8 @@ For every shape:
 - `neighbors` and `panned` go across the edges that they should, and `turned` stays in its cell and
   counts around it. A pan changes only the view's center and rotation.
 - Each step of a route crosses the edge that it names, and the first starts where you asked.
-- `cell_at` returns none just when a number isn't an edge, and then it grows nothing.
+- `cell_at` crosses the edges that you give it, in turn. It returns none just when a number isn't an
+  edge, and then it grows nothing.
 - A cell starts with no value, and a value stays on its cell until you change or remove it. Growth
   and changes to other cells leave it alone, and `occupied` lists just the cells that have one.
 

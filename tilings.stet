@@ -202,6 +202,7 @@ pub fn Tiling.address(self, cell: Cell) -> List<Int> {
 pub fn Tiling.cell_at(edit self, address: [Int]) -> Cell? {
   claim (result is none) == any edge in address { edge < 0 or edge >= @shape().sides }
   claim if result is none { identical(self, old self) }
+  claim if result is some(found) { @grid.mesh.along(address, address.size) == found }
 
   // No way of getting to a cell is shorter than its address.
   claim if result is some(found) and @geometry() != :spherical {
@@ -212,9 +213,13 @@ pub fn Tiling.cell_at(edit self, address: [Int]) -> Cell? {
   var cell = origin
   for steps, edge in address {
     invariant @has(cell) and (@geometry() == :spherical or @grid.ring_of(cell) <= steps)
+    invariant @grid.mesh.along(address, steps) == cell
 
+    spec before = @grid.mesh
     spec exit = Side { cell, edge }
     cell = @neighbor(cell, edge)
+    proof mesh.path_is_kept(before, @grid.mesh, address, steps)
+    proof mesh.leads_across(@grid.mesh, exit.cell, edge, cell)
     proof if @geometry() != :spherical { grid.rings_are_distances(@grid, exit) }
   }
 

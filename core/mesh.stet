@@ -105,6 +105,12 @@ pub spec fn Mesh.has_cells(self, side: Side, turn: Turn, count: Int) -> Bool {
     and every steps in 1..count { @around(side, turn, steps) != side }
 }
 
+// Where the first `steps` of some edges lead from the origin, unless they come to an open side.
+pub spec fn Mesh.along(self, edges: [Int], steps: Int) -> Cell? {
+  if steps <= 0 { return origin }
+  @across(Side { cell: try @along(edges, steps - 1), edge: try edges.get(steps - 1) })?.cell
+}
+
 // Returns a mesh that has just the origin.
 pub fn Mesh.new(sides: Int) -> Mesh {
   claim result.sides == sides and result.size == 1
@@ -121,6 +127,14 @@ pub proof fn crosses_back(mesh: Mesh, side: Side) {
 pub proof fn leads_across(mesh: Mesh, from: Cell, edge: Int, to: Cell) {
   require mesh.leads(from, edge, to)
   claim mesh.across(Side { cell: from, edge }) is some(entered) and entered.cell == to
+}
+
+// Growth doesn't change where some edges lead.
+pub proof fn path_is_kept(earlier: Mesh, later: Mesh, edges: [Int], steps: Int) {
+  require later.extends(earlier)
+  claim if earlier.along(edges, steps) is some(end) { later.along(edges, steps) == end }
+
+  if steps > 0 { path_is_kept(earlier, later, edges, steps - 1) }
 }
 
 pub fn Mesh.has(self, side: Side) -> Bool { side.cell.number < @size and 0 <= side.edge < @sides }

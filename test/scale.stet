@@ -28,7 +28,11 @@ fn walks_far_and_returns() -> Bool {
   home = tiling.route(side.cell, origin)
   var cell = side.cell
   for edge in home.edges { cell = tiling.neighbor(cell, edge) }
-  cell == origin and home.edges.size == tiling.address(side.cell).size and tiling.size() < 2_000_000
+  address = tiling.address(side.cell)
+  cell == origin
+    and home.edges.size == address.size
+    and tiling.size() < 2_000_000
+    and tiling.cell_at(address) == side.cell
 }
 
 // This would take hours if the work at each step grew with the distance from the origin.
