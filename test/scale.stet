@@ -21,6 +21,12 @@ fn grows_squares() -> Bool {
   tiling.ring(origin, 700).size == 2800 and tiling.size() == 1 + 2 * 700 * 701
 }
 
+// Triangles have the smallest rings, so they reach the largest radius for the work.
+fn grows_triangles() -> Bool {
+  var tiling = Tiling(3, 6)
+  tiling.ring(origin, 1500).size == 4500 and tiling.size() == 1 + 3 * 1500 * 1501 / 2
+}
+
 fn walks_far_and_returns() -> Bool {
   var tiling = Tiling(7, 3), side = Side { cell: origin, edge: 0 }, rng = random.new(1)
   for _ in 0..1_000_000 { side = tiling.cross(tiling.turned(side, rng.below(7))) }
@@ -60,6 +66,7 @@ fn main() -> u8 {
   results = [
     run("13 rings of heptagons", grows_heptagons),
     run("700 rings of squares", grows_squares),
+    run("1,500 rings of triangles", grows_triangles),
     run("a million steps and the route home", walks_far_and_returns),
     run("routes to neighbors along a row of squares", () => looks_around_on_the_way(4, 4, 2)),
     run("routes to neighbors along a row of pentagons", () => looks_around_on_the_way(5, 4, 3)),
