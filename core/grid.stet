@@ -150,6 +150,7 @@ fn Grid.add_child(edit self, parents: [Side]) {
   cell = @mesh.add_cell()
   proof corners.new_cell_finishes_none(old @mesh, @mesh, @shape.meeting)
   for edge, parent in parents {
+    // The corners stay exact even while the child has only some of its parents.
     invariant @mesh.extends(old @mesh) and corners.are_exact(@mesh, @shape.meeting)
     invariant if is_endless(@shape) { adds_child(old @mesh, @mesh, cell, parents[..edge]) }
 
