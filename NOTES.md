@@ -11,6 +11,12 @@
 - **Should a view insist on enough segments?** It draws as few as it's asked for. With one, three
   cells of an icosahedron come out inside out, under the far cell. With up to three, a `middle` can
   lie outside its border. Refusing or raising the number would cost users their plain polygons.
+- **Does the plane need long journeys?** Counting around corners grows every cell on a shortest
+  route back to the origin, so 10,000 diagonal steps among squares grow 25 million cells (1.6 GB).
+  A long address can fill memory. Whole-number coordinates would avoid that, but aren't counting.
+- **Should a tiling refuse another tiling's cell?** A cell is just a number, so one from another
+  tiling, or from a copy that grew differently, can name a different place and get its value.
+  Telling them apart would take a tag on every cell, and a rule for copies.
 
 ## Rules that always hold
 1. If I cross an edge and cross back, I'm in the cell that I left, and a cell's neighbors never change.

@@ -48,10 +48,13 @@ may grow it, so most calls need a tiling that you can edit.
 | `outlines(view, radius)`, `outline(view, cell)` | Return points on the unit disk, with y up: each cell's `middle`, its `edges`, and the `borders` to fill. |
 | `panned(view, edge)` | Moves a `View` to a neighboring cell without spinning the picture. |
 
-A `Cell` belongs to the tiling that it came from, so use its address in any other. A `View` has a
-`center`, a `rotation` in radians, and the number of `segments` that each curved edge is drawn with.
-The hyperbolic plane is drawn as the Poincaré disk, the sphere with its far point spread around the
-rim, and the plane as if through a fisheye lens.
+A `Cell` belongs to the tiling that it came from. Another tiling, even a copy made before the cell
+was grown, can take it for a different cell without any warning, so use its address there.
+
+A `View` has a `center`, a `rotation` in radians, and the number of `segments` that each curved edge
+is drawn with. That's 8 unless you say, and under 4 a thin cell can come out badly. The hyperbolic
+plane is drawn as the Poincaré disk, the sphere with its far point spread around the rim, and the
+plane as if through a fisheye lens.
 
 ## Cost
 Each cell takes 32 bytes and 8 more for each side, and is never freed. Only memory limits the sizes
@@ -60,8 +63,11 @@ that you can ask for. A million cells take about a third of a second to grow.
 A step also grows the cells on the shortest routes back to the origin. In a hyperbolic tiling those
 are few, so walks and routes of a million steps are fine, but rings grow exponentially: ring 13 of
 the heptagons has 849,751 cells. In the plane, a cell that's n steps from the origin can need about
-n²/4 others, and a route or a distance of n steps can need at least as many for a moment. Between
-nearby cells, a route, a distance or an outline stays quick however far they are from the origin.
+n²/4 others, so limit the length of an address that someone sends you. A route or a distance of n
+steps there can need at least as many cells for a moment.
+
+Between nearby cells, a route, a distance or an outline stays quick however far they are from the
+origin.
 
 ## What's proved
 For every shape:
@@ -95,7 +101,7 @@ These panic if they fail:
   it's proved that none escapes the check.
 - No edge is glued twice, which the proofs about crossing back and about corners rely on.
 - A route ends where you asked.
-- The tiling has the cells and edges that you pass.
+- The tiling has the cells and edges that you pass. It can't tell which tiling a cell came from.
 
 ## What's only tested
 - Two different places are never one cell, and any two routes to one place end in one cell, where
@@ -110,4 +116,5 @@ These panic if they fail:
 - Edge numbers and addresses stay as users saved them. Every edge of the spheres is pinned, and
   hundreds of cells in each of 22 other shapes.
 - Outlines lie on the disk and meet along their edges, to within rounding. Their borders follow
-  those edges, a sphere's cover the disk, and a pan doesn't spin the picture.
+  those edges, and a pan doesn't spin the picture. A sphere's borders cover the disk, apart from
+  where the straight segments cut off its rim.
