@@ -1,22 +1,7 @@
 # Notes
 
 ## Open questions
-- **Are cells with two sides, or corners with two cells, wanted?** They make degenerate tilings of
-  the sphere, in which two cells share several edges. For now both numbers have to be at least 3.
-- **Does "ring by ring" mean that a step has to grow a whole ring?** It's taken to mean that no cell
-  is grown before the cells between it and the origin. Whole rings are grown only when they're
-  asked for, since otherwise 30 steps among seven-sided cells would need trillions of them.
-- **How do the sphere and the plane go on a disk?** The spec doesn't say. Each is shown whole, so
-  the plane looks as it would through a fisheye lens.
-- **Should a view insist on enough segments?** It draws as few as it's asked for. With one, three
-  cells of an icosahedron come out inside out, under the far cell. With up to three, a `middle` can
-  lie outside its border. Refusing or raising the number would cost users their plain polygons.
-- **Does the plane need long journeys?** Counting around corners grows every cell on a shortest
-  route back to the origin, so 10,000 diagonal steps among squares grow 25 million cells (1.6 GB).
-  A long address can fill memory. Whole-number coordinates would avoid that, but aren't counting.
-- **Should a tiling refuse another tiling's cell?** A cell is just a number, so one from another
-  tiling, or from a copy that grew differently, can name a different place and get its value.
-  Telling them apart would take a tag on every cell, and a rule for copies.
+None.
 
 ## Rules that always hold
 1. If I cross an edge and cross back, I'm in the cell that I left, and a cell's neighbors never change.
@@ -27,6 +12,11 @@
 5. What I attach to a cell stays on that cell until I change it.
 6. A ring holds just the cells at that distance, and no route is shorter than the one I'm given.
 7. Outlines lie on the disk and meet their neighbors' outlines, whichever cell is in the middle.
+8. What I click is what I see. In any view with the default segments, a point that's more than 0.02
+   from the rim and from every true edge is inside the borders of the cell that a click gives, and
+   of no other.
+9. However far I drag, one place is still one cell with its value, and outlines still lie on the
+   disk and meet.
 
 ## Other rules
 - Distance counts edges crossed, so two cells that share only a corner aren't neighbors.
@@ -36,5 +26,21 @@
 - Where a ring starts, and which of several shortest routes I get, don't depend on what's grown.
 - A route ignores what's attached to cells, so it doesn't avoid obstacles.
 - Past the far side of a sphere, `ring` is empty, and `rings` and `outlines` stop early.
-- On a sphere, the cell that's opposite the view's center has two borders, its edges and the rim, and
-  its `middle` is (1, 0). A tetrahedron has a corner there, so three cells each border part of the rim.
+- No cell is grown before the cells between it and the origin, but a step needn't grow a whole ring.
+- A view draws as few segments as it's asked for. With one, three cells of an icosahedron come out
+  inside out, under the far cell. With up to three, a `middle` can lie outside its border.
+- On a sphere, the cell that holds the far point has two borders, its edges and the rim. If the far
+  point is its middle, its `middle` is (1, 0). If it's a corner, each cell there borders part of the
+  rim. An edge that passes through or near it runs along the rim, however few the segments.
+- Only a dragged view gives an edge more points than its segments call for.
+- A click goes by the true edges, whatever the segments. Within rounding of an edge or a corner, it
+  gives any cell that touches it.
+- A drag slides the board without spinning, along the shortest line between the two places, or any
+  line if they're opposite on a sphere. Dragging straight back restores the picture.
+- A dragged view keeps its segments, and its center is the cell under the middle of the disk. Its
+  rotation turns it about the middle of the disk, and a pan slides the neighbor's middle there.
+- A point that's more than 0.995 from the middle, or isn't finite, is off the board. A click there
+  gives no cell, a drag from or to there returns the same view, and neither grows anything.
+- A fill gives each cell that has some part within its radius, once. The center is first, and the
+  order doesn't depend on what's grown. It fails unless the radius is at least 0 and under 1.
+- In a hyperbolic tiling, clicks, drags and fills are as quick and precise far out as at the origin.
