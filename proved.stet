@@ -3,7 +3,7 @@
 import ./core/corners
 import ./core/grid
 import ./core/mesh { Turn, leads_across }
-import ./tilings { Cell, Side, Tiling, View }
+import ./tilings { Cell, Point, Side, Tiling, View }
 
 // Each of the calls that can change a tiling.
 pub type Call =
@@ -17,6 +17,7 @@ pub type Call =
   | outlines(View, Size)
   | outline(View, Cell)
   | panned(View, Int)
+  | cell_under(View, Point)
   | set(Cell, Text)
   | remove(Cell)
 
@@ -113,6 +114,7 @@ fn make(edit tiling: Tiling<Text>, call: Call) {
     :outlines(view, radius) => _ = tiling.outlines(view, radius)
     :outline(view, cell) => _ = tiling.outline(view, cell)
     :panned(view, edge) => _ = tiling.panned(view, edge)
+    :cell_under(view, point) => _ = tiling.cell_under(view, point)
     :set(cell, value) => tiling.set(cell, value)
     :remove(cell) => _ = tiling.remove(cell)
   }

@@ -248,3 +248,11 @@ pub fn Tiling.panned(edit self, view: View, edge: Int) -> View {
 
   disk.panned(edit @grid, view, edge)
 }
+
+// Returns the cell that's drawn at a point of the disk, going by its true, curved edges. A point
+// that's more than 0.995 from the middle, or isn't finite, is off the board and gives none.
+pub fn Tiling.cell_under(edit self, view: View, point: Point) -> Cell? {
+  require @has(view.center)
+
+  disk.cell_under(edit @grid, view, point)
+}

@@ -8,7 +8,7 @@ import ./grid { Grid }
 import ./mesh { Cell, Side, origin }
 import ./rings
 import ./routes
-import ./space { Motion, Point, Space, angle_of, unit, zero }
+import ./space { Motion, Point, Space, angle_of, length, unit, zero }
 
 // `rotation` is the direction of the middle of the center's edge 0, in radians. Edges are curved,
 // so each is drawn as `segments` straight lines.
@@ -74,6 +74,31 @@ pub fn panned(edit grid: Grid, view: View, edge: Int) -> View {
   behind = view.angle() + measures.direction(edge) + pi
   rotation = (behind - measures.direction(entered.edge)).floor_mod(tau)
   View { ..view, center: entered.cell, rotation }
+}
+
+// Whether a point can be clicked or dragged. One that isn't finite can't.
+pub fn is_on_board(point: Point) -> Bool { length(point) <= 0.995 }
+
+pub fn cell_under(edit grid: Grid, view: View, point: Point) -> Cell? {
+  if not is_on_board(point) { return none }
+
+  measures = Space(grid.shape)
+  walk_to_middle(edit grid, measures, view.center, measures.centered_on(view.frame(), point)).0
+}
+
+// Walks from a cell to the one that's under the middle of the disk, and returns it with its frame.
+fn walk_to_middle(edit grid: Grid, measures: Space, from: Cell, start: Motion) -> (Cell, Motion) {
+  var cell = from, frame = start, seen = Set.of([from])
+  while measures.exit_toward_middle(frame) is some(edge) {
+    entered = grid.cross(Side { cell, edge })
+
+    // Each step gets nearer, so only rounding on an edge or at a corner can lead back to a cell.
+    if not seen.add(entered.cell) { break }
+    cell = entered.cell
+    frame = measures.across(frame, edge, entered.edge)
+  }
+
+  (cell, frame)
 }
 
 // A huge angle would swallow the small ones that are added to it.

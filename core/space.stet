@@ -1,4 +1,5 @@
-// The measurements of a tiling, in floating point. They're only ever used for drawing.
+// The measurements of a tiling, in floating point. They're only ever used for drawing, and for
+// finding what's drawn at a point.
 //
 // Points are complex numbers in stereographic coordinates, which for the hyperbolic plane is the
 // Poincaré disk. There the rigid motions of all three geometries are Möbius maps of one form, and
@@ -19,7 +20,7 @@ pub fn angle_of(point: Point) -> F64 { point.y.atan2(point.x) }
 
 fn real(x: F64) -> Point { Point { x, y: 0.0 } }
 
-fn length(a: Point) -> F64 { (a.x * a.x + a.y * a.y).sqrt() }
+pub fn length(a: Point) -> F64 { (a.x * a.x + a.y * a.y).sqrt() }
 
 fn conjugate(a: Point) -> Point { Point { x: a.x, y: -a.y } }
 
@@ -40,8 +41,10 @@ pub type Motion { a: Point, b: Point }
 
 pub fn rotation(angle: F64) -> Motion { Motion { a: unit(angle / 2.0), b: zero } }
 
-// Slides along the x axis, so that 0 goes to x.
-fn translation(x: F64) -> Motion { Motion { a: real(1.0), b: real(x) } }
+// Slides along a straight line, so that 0 goes to the point.
+fn translation(to: Point) -> Motion { Motion { a: real(1.0), b: to } }
+
+fn Motion.inverse(self) -> Motion { Motion { a: conjugate(@a), b: scaled(@b, -1.0) } }
 
 table curvature(geometry: Geometry) -> F64 {
   :spherical  => 1.0
@@ -84,7 +87,7 @@ pub fn Space.direction(self, edge: Int) -> F64 { tau * F64(edge) / F64(@sides) }
 // Returns the frame of the cell that's reached by leaving through one edge and entering by another.
 pub fn Space.across(self, frame: Motion, exit: Int, entrance: Int) -> Motion {
   facing = @compose(frame, rotation(@direction(exit)))
-  moved = @compose(facing, translation(@to_neighbor))
+  moved = @compose(facing, translation(real(@to_neighbor)))
   Motion { a, b } = @compose(moved, rotation(pi - @direction(entrance)))
 
   // Scaling both parts gives the same map. Without it they'd overflow after some hundreds of steps.
@@ -92,9 +95,31 @@ pub fn Space.across(self, frame: Motion, exit: Int, entrance: Int) -> Motion {
   Motion { a: scaled(a, shrink), b: scaled(b, shrink) }
 }
 
+// In an edge's own frame, it runs up the y axis with its middle at 0, and its cell is on the left.
+fn Space.edge_frame(self, edge: Int) -> Motion {
+  @compose(rotation(@direction(edge)), translation(real(@to_edge)))
+}
+
+// Returns the edge of a cell to cross to get nearer to the middle of the disk, or none if the cell
+// is already under it.
+pub fn Space.exit_toward_middle(self, frame: Motion) -> Int? {
+  (numerator, denominator) = @apply(frame.inverse(), zero)
+  turns = angle_of(product(numerator, conjugate(denominator))) / tau
+  nearest = (turns * F64(@sides)).round().to_int() else panic("a frame is finite")
+  edge = nearest.floor_mod(@sides)
+
+  (above, below) = @apply(@compose(frame, @edge_frame(edge)).inverse(), zero)
+  if product(above, conjugate(below)).x > 0.0 { edge } else { none }
+}
+
+// Moves a frame so that the place that was drawn at a point is in the middle of the disk.
+pub fn Space.centered_on(self, frame: Motion, point: Point) -> Motion {
+  @compose(translation(@unproject(point)).inverse(), frame)
+}
+
 // Returns points along an edge in its cell's frame, counterclockwise from one corner to the next.
 pub fn Space.edge_points(self, edge: Int, segments: Int) -> List<Point> {
-  middle = @compose(rotation(@direction(edge)), translation(@to_edge))
+  middle = @edge_frame(edge)
   List.filled_by(segments + 1, i => {
     along = Point { x: 0.0, y: @half_edge * (2.0 * F64(i) / F64(segments) - 1.0) }
     (numerator, denominator) = @apply(middle, along)
@@ -116,6 +141,13 @@ pub fn Space.project(self, frame: Motion, point: Point) -> Point? {
   // On a sphere, this makes the distance from the center proportional to the true one.
   radius = above.atan2(below) * 2.0 / pi
   scaled(product(numerator, conjugate(denominator)), radius / (above * below))
+}
+
+// Returns the place that's drawn at a point, which has to be inside the rim.
+fn Space.unproject(self, point: Point) -> Point {
+  radius = length(point)
+  if @geometry == :hyperbolic or radius == 0.0 { return point }
+  scaled(point, (radius * pi / 2.0).tan() / radius)
 }
 
 // Returns the moved point as a fraction, since on a sphere it may be infinite.

@@ -2,7 +2,7 @@
 
 import sim
 import tasks
-import tilings { Cell, Side, Tiling, View, origin }
+import tilings { Cell, Point, Side, Tiling, View, origin }
 
 // Says whether a call panics, on a tiling that has the origin and its seven neighbors.
 fn panics(call: concurrent fn(edit Tiling)) -> Bool {
@@ -41,8 +41,10 @@ type CellCall =
   | outline_of
   | outline_around
   | panned
+  | cell_under
 
 fn pass_cell(edit tiling: Tiling, call: CellCall, cell: Cell) {
+  point = Point { x: 0.0, y: 0.0 }
   match call {
     :get => _ = tiling.get(cell)
     :set => tiling.set(cell, ())
@@ -60,6 +62,7 @@ fn pass_cell(edit tiling: Tiling, call: CellCall, cell: Cell) {
     :outline_of => _ = tiling.outline(View {}, cell)
     :outline_around => _ = tiling.outline(View { center: cell }, origin)
     :panned => _ = tiling.panned(View { center: cell }, 0)
+    :cell_under => _ = tiling.cell_under(View { center: cell }, point)
   }
 }
 

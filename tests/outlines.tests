@@ -1,10 +1,7 @@
 import math { pi }
 import tilings { Outline, Point, Side, Tiling, View, origin }
+import ./places { gap, radius }
 import ./walks { wander }
-
-fn gap(a: Point, b: Point) -> F64 { (a.x - b.x).hypot(a.y - b.y) }
-
-fn radius(point: Point) -> F64 { point.x.hypot(point.y) }
 
 fn points(outline: Outline) -> List<Point> {
   (outline.edges + outline.borders).flat_map(line => line) + [outline.middle]

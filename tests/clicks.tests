@@ -1,0 +1,70 @@
+import tilings { Point, Side, Tiling, View, origin }
+import ./places { Spot, at, distance, radius, shapes }
+import ./walks { wander }
+
+fn clicked(x: F64, y: F64, segments: Int) -> List<Int>? {
+  var tiling = Tiling(7, 3)
+  cell = try tiling.cell_under(View { segments }, at(x, y))
+  tiling.address(cell)
+}
+
+test "a click among heptagons goes by the true edges, whatever the segments" {
+  segments = each(8, 1)
+  expect clicked(0.0, 0.0, segments) == [] and clicked(0.26, 0.0, segments) == []
+  expect clicked(0.27, 0.0, segments) == [0]
+  expect clicked(-0.6, 0.7, segments) == [3, 2, 4]
+}
+
+pub const off_board: List<Point> = [
+  at(0.996, 0.0),
+  at(0.0, -(0.995.nextafter(1.0))),
+  at(0.8, 0.8),
+  at(F64.nan(), 0.0),
+  at(0.0, F64.infinity()),
+  at(F64.max_value(), F64.min_value()),
+]
+
+test "a click off the board gives no cell and grows nothing" {
+  var tiling = Tiling(each(4, 6, 7), 3)
+  expect tiling.cell_under(View {}, each(off_board)) is none and tiling.size() == 1
+  expect tiling.cell_under(View {}, at(0.0, -0.995)) is not none
+}
+
+// A cell is just the places that are no nearer to any of its neighbors' middles than to its own.
+pub fn clicks_nearest_middle(edit tiling: Tiling, view: View, point: Point) -> Bool {
+  cell = tiling.cell_under(view, point) else return false
+  away = ([cell] + tiling.neighbors(cell)).map(other => {
+    distance(tiling.geometry(), point, tiling.outline(view, other).middle)
+  })
+
+  away.all(other => away[0] <= other + 1e-7)
+}
+
+test "a click gives the cell whose middle is nearest" (turns: List<u8>, spot: Spot) {
+  (sides, meeting) = each(shapes)
+  var tiling = Tiling(sides, meeting)
+  view = View { center: wander(edit tiling, origin, turns), rotation: 1.0, segments: 1 }
+  limit = if tiling.geometry() == :flat { 0.95 } else { 0.995 }
+  expect clicks_nearest_middle(edit tiling, view, spot.within(limit))
+}
+
+test "a click on an edge or at a corner gives a cell that touches it" {
+  (sides, meeting) = each(shapes)
+  var tiling = Tiling(sides, meeting)
+  view = View { rotation: each(0.0, 1.0), segments: 2 }
+  for outline in tiling.outlines(view, 1) {
+    for edge, line in outline.edges {
+      if line.any(point => radius(point) > 0.995) { continue }
+
+      var side = Side { cell: outline.cell, edge }
+      expect [side.cell, tiling.cross(side).cell].has(try tiling.cell_under(view, line[1]))
+
+      at_corner = List.filled_by(meeting, _ => {
+        side = tiling.cross(tiling.turned(side, 1))
+        side.cell
+      })
+
+      expect at_corner.has(try tiling.cell_under(view, line[2]))
+    }
+  }
+}

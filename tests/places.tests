@@ -1,0 +1,53 @@
+// The geometry of the disk, from the textbook formulas. It shares no code with the package.
+
+import math { pi, tau }
+import tilings { Geometry, Point }
+
+pub fn at(x: F64, y: F64) -> Point { Point { x, y } }
+
+pub fn polar(radius: F64, angle: F64) -> Point { at(radius * angle.cos(), radius * angle.sin()) }
+
+pub fn gap(a: Point, b: Point) -> F64 { (a.x - b.x).hypot(a.y - b.y) }
+
+pub fn radius(point: Point) -> F64 { point.x.hypot(point.y) }
+
+// A generated point of the disk.
+pub data Spot { out: u8, around: u8 }
+
+pub fn Spot.within(self, limit: F64) -> Point {
+  polar(limit * F64(@out) / 256.0, tau * F64(@around) / 240.0)
+}
+
+// Shapes of each geometry, with odd and even numbers, and with short and long edges.
+pub const shapes: List<(Int, Int)> = [
+  (3, 3),
+  (4, 3),
+  (3, 4),
+  (5, 3),
+  (3, 5),
+  (4, 4),
+  (6, 3),
+  (3, 6),
+  (7, 3),
+  (3, 7),
+  (5, 4),
+  (4, 5),
+  (8, 8),
+  (3, 20),
+  (20, 3),
+]
+
+// Returns the true distance between the places that are drawn at two points.
+pub fn distance(geometry: Geometry, a: Point, b: Point) -> F64 {
+  (r, s) = (radius(a), radius(b))
+  (u, v) = (a.y.atan2(a.x), b.y.atan2(b.x))
+  match geometry {
+    :hyperbolic => 2.0 * (gap(a, b) / ((1.0 - r * r) * (1.0 - s * s)).sqrt()).asinh()
+    :flat => gap(polar((r * pi / 2.0).tan(), u), polar((s * pi / 2.0).tan(), v))
+    :spherical => {
+      (p, q) = (polar((r * pi).sin(), u), polar((s * pi).sin(), v))
+      (y, z) = ((r * pi).cos(), (s * pi).cos())
+      2.0 * gap(p, q).hypot(y - z).atan2(gap(p, at(-q.x, -q.y)).hypot(y + z))
+    }
+  }
+}
