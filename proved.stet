@@ -18,6 +18,7 @@ pub type Call =
   | outline(View, Cell)
   | panned(View, Int)
   | cell_under(View, Point)
+  | dragged(View, Point, Point)
   | set(Cell, Text)
   | remove(Cell)
 
@@ -115,6 +116,7 @@ fn make(edit tiling: Tiling<Text>, call: Call) {
     :outline(view, cell) => _ = tiling.outline(view, cell)
     :panned(view, edge) => _ = tiling.panned(view, edge)
     :cell_under(view, point) => _ = tiling.cell_under(view, point)
+    :dragged(view, from, to) => _ = tiling.dragged(view, from, to)
     :set(cell, value) => tiling.set(cell, value)
     :remove(cell) => _ = tiling.remove(cell)
   }

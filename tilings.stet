@@ -241,10 +241,15 @@ pub fn Tiling.outline(edit self, view: View, cell: Cell) -> Outline {
   disk.outline(edit @grid, view, cell)
 }
 
-// Moves a view across one of its center's edges, so that the picture slides and doesn't spin.
+// Slides the middle of the cell that's across one of the center's edges to the middle of the disk,
+// without spinning the picture.
 pub fn Tiling.panned(edit self, view: View, edge: Int) -> View {
   claim @leads(view.center, edge, result.center)
-  claim identical(result, View { ..view, center: result.center, rotation: result.rotation })
+  claim identical(result, View {
+    center: result.center,
+    rotation: result.rotation,
+    segments: view.segments,
+  })
 
   disk.panned(edit @grid, view, edge)
 }
@@ -255,4 +260,13 @@ pub fn Tiling.cell_under(edit self, view: View, point: Point) -> Cell? {
   require @has(view.center)
 
   disk.cell_under(edit @grid, view, point)
+}
+
+// Returns the view in which the place that was drawn at `from` is drawn at `to`. The board slides
+// along the shortest line between them, without spinning, and the new center is the cell that's
+// then under the middle of the disk. If either point is off the board, the view stays as it is.
+pub fn Tiling.dragged(edit self, view: View, from: Point, to: Point) -> View {
+  require @has(view.center)
+
+  disk.dragged(edit @grid, view, from, to)
 }

@@ -10,10 +10,17 @@ import ./rings
 import ./routes
 import ./space { Motion, Point, Space, angle_of, length, unit, zero }
 
-// `rotation` is the direction of the middle of the center's edge 0, in radians. Edges are curved,
-// so each is drawn as `segments` straight lines.
-pub data View { center: Cell = origin, rotation: F64 = 0.0, segments: Int = 8 }
-  where rotation.is_finite() and segments >= 1
+pub data View {
+  center: Cell = origin,
+  // Turns the picture about the middle of the disk, in radians. With no offset, it's the direction
+  // of the middle of the center's edge 0.
+  rotation: F64 = 0.0,
+  // Edges are curved, so each is drawn as this many straight lines.
+  segments: Int = 8,
+  // The place in the center that's under the middle of the disk. A drag sets it, in stereographic
+  // coordinates with the center's middle at 0 and its edge 0 to the right.
+  offset: Point = zero,
+} where rotation.is_finite() and segments >= 1 and length(offset) < 1.0
 
 pub data Outline {
   cell: Cell,
@@ -35,7 +42,7 @@ pub fn outlines(edit grid: Grid, view: View, radius: Size) -> List<Outline> {
     var frames = Map<Cell, Motion>()
     for entered in ring {
       frame = if entered.cell == view.center {
-        view.frame()
+        view.frame(pen.space)
       } else {
         exit = grid.cross(entered)
         inner = inner_frames.get(exit.cell) else panic("a cell is entered from the ring before")
@@ -57,7 +64,7 @@ pub fn outline(edit grid: Grid, view: View, cell: Cell) -> Outline {
 
   // Rounding errors would be magnified along a route that went further out and then came back.
   route = routes.shortest(edit grid, view.center, cell)
-  var frame = view.frame()
+  var frame = view.frame(pen.space)
   for i, edge in route.edges {
     entered = grid.cross(Side { cell: route.cells[i], edge })
     frame = pen.space.across(frame, edge, entered.edge)
@@ -66,14 +73,15 @@ pub fn outline(edit grid: Grid, view: View, cell: Cell) -> Outline {
   pen.draw(cell, frame)
 }
 
-// Returns the view from the cell across one of the center's edges, turned so that the edge that was
-// crossed lies straight behind.
+// Returns the view from the cell across one of the center's edges. From the center's own middle,
+// the slide would leave the edge that was crossed straight behind.
 pub fn panned(edit grid: Grid, view: View, edge: Int) -> View {
   entered = grid.cross(Side { cell: view.center, edge })
   measures = Space(grid.shape)
   behind = view.angle() + measures.direction(edge) + pi
-  rotation = (behind - measures.direction(entered.edge)).floor_mod(tau)
-  View { ..view, center: entered.cell, rotation }
+  twist = measures.twist(measures.neighbor(edge), view.offset)
+  rotation = (behind - measures.direction(entered.edge) + twist).floor_mod(tau)
+  View { ..view, center: entered.cell, rotation, offset: zero }
 }
 
 // Whether a point can be clicked or dragged. One that isn't finite can't.
@@ -82,13 +90,22 @@ pub fn is_on_board(point: Point) -> Bool { length(point) <= 0.995 }
 pub fn cell_under(edit grid: Grid, view: View, point: Point) -> Cell? {
   if not is_on_board(point) { return none }
 
-  measures = Space(grid.shape)
-  walk_to_middle(edit grid, measures, view.center, measures.centered_on(view.frame(), point)).0
+  slide(edit grid, view, point, zero).0
 }
 
-// Walks from a cell to the one that's under the middle of the disk, and returns it with its frame.
-fn walk_to_middle(edit grid: Grid, measures: Space, from: Cell, start: Motion) -> (Cell, Motion) {
-  var cell = from, frame = start, seen = Set.of([from])
+pub fn dragged(edit grid: Grid, view: View, from: Point, to: Point) -> View {
+  if not is_on_board(from) or not is_on_board(to) { return view }
+
+  (center, frame) = slide(edit grid, view, from, to)
+  View { ..view, center, rotation: frame.angle(), offset: frame.offset() }
+}
+
+// Slides the board, and walks from the view's center to the cell that's then under the middle of
+// the disk. It returns that cell and its frame.
+fn slide(edit grid: Grid, view: View, from: Point, to: Point) -> (Cell, Motion) {
+  measures = Space(grid.shape)
+  var cell = view.center, frame = measures.slide(view.frame(measures), from, to)
+  var seen = Set.of([cell])
   while measures.exit_toward_middle(frame) is some(edge) {
     entered = grid.cross(Side { cell, edge })
 
@@ -104,7 +121,7 @@ fn walk_to_middle(edit grid: Grid, measures: Space, from: Cell, start: Motion) -
 // A huge angle would swallow the small ones that are added to it.
 fn View.angle(self) -> F64 { @rotation.floor_mod(tau) }
 
-fn View.frame(self) -> Motion { space.rotation(@angle()) }
+fn View.frame(self, measures: Space) -> Motion { measures.frame(@offset, @angle()) }
 
 // Every cell has the same edges in its own frame, so they're worked out once for a drawing.
 type Pen { space: Space, segments: Int, edges: List<List<Point>> }

@@ -39,12 +39,18 @@ fn quotient(a: Point, b: Point) -> Point {
 // Takes z to (a z + b) / (conjugate(a) - curvature conjugate(b) z).
 pub type Motion { a: Point, b: Point }
 
-pub fn rotation(angle: F64) -> Motion { Motion { a: unit(angle / 2.0), b: zero } }
+fn rotation(angle: F64) -> Motion { Motion { a: unit(angle / 2.0), b: zero } }
 
 // Slides along a straight line, so that 0 goes to the point.
 fn translation(to: Point) -> Motion { Motion { a: real(1.0), b: to } }
 
 fn Motion.inverse(self) -> Motion { Motion { a: conjugate(@a), b: scaled(@b, -1.0) } }
+
+// Every motion slides one point to 0, and then turns about 0. These two return that point and that
+// angle, and `Space.frame` puts them together again.
+pub fn Motion.offset(self) -> Point { quotient(scaled(@b, -1.0), @a) }
+
+pub fn Motion.angle(self) -> F64 { (2.0 * angle_of(@a)).floor_mod(tau) }
 
 table curvature(geometry: Geometry) -> F64 {
   :spherical  => 1.0
@@ -84,6 +90,20 @@ pub fn Space.new(shape: Shape) -> Space {
 // Returns the direction of the middle of an edge, in its cell's frame.
 pub fn Space.direction(self, edge: Int) -> F64 { tau * F64(edge) / F64(@sides) }
 
+pub fn Space.frame(self, offset: Point, angle: F64) -> Motion {
+  @compose(rotation(angle), translation(offset).inverse())
+}
+
+// Returns the middle of the neighbor that's across an edge, in the cell's frame.
+pub fn Space.neighbor(self, edge: Int) -> Point { scaled(unit(@direction(edge)), @to_neighbor) }
+
+// Sliding straight from one point to another is the same as sliding by way of 0, and turning by
+// this angle there. For opposite points of a sphere, rounding picks the angle and so the line, and
+// it picks the same line for the way back.
+pub fn Space.twist(self, from: Point, to: Point) -> F64 {
+  2.0 * angle_of(sum(real(1.0), scaled(product(conjugate(from), to), curvature(@geometry))))
+}
+
 // Returns the frame of the cell that's reached by leaving through one edge and entering by another.
 pub fn Space.across(self, frame: Motion, exit: Int, entrance: Int) -> Motion {
   facing = @compose(frame, rotation(@direction(exit)))
@@ -112,9 +132,11 @@ pub fn Space.exit_toward_middle(self, frame: Motion) -> Int? {
   if product(above, conjugate(below)).x > 0.0 { edge } else { none }
 }
 
-// Moves a frame so that the place that was drawn at a point is in the middle of the disk.
-pub fn Space.centered_on(self, frame: Motion, point: Point) -> Motion {
-  @compose(translation(@unproject(point)).inverse(), frame)
+// Slides a frame along the shortest line, so that the place that was drawn at one point is drawn at
+// another.
+pub fn Space.slide(self, frame: Motion, from: Point, to: Point) -> Motion {
+  (start, end) = (@unproject(from), @unproject(to))
+  @compose(@compose(translation(end), @frame(start, @twist(start, end))), frame)
 }
 
 // Returns points along an edge in its cell's frame, counterclockwise from one corner to the next.

@@ -1,6 +1,6 @@
 import tilings { Point, Side, Tiling, View, origin }
-import ./places { Spot, at, distance, radius, shapes }
-import ./walks { wander }
+import ./places { Spot, at, distance, off_board, radius, shapes }
+import ./walks { Drags, drag_about, reach, wander }
 
 fn clicked(x: F64, y: F64, segments: Int) -> List<Int>? {
   var tiling = Tiling(7, 3)
@@ -15,15 +15,6 @@ test "a click among heptagons goes by the true edges, whatever the segments" {
   expect clicked(-0.6, 0.7, segments) == [3, 2, 4]
 }
 
-pub const off_board: List<Point> = [
-  at(0.996, 0.0),
-  at(0.0, -(0.995.nextafter(1.0))),
-  at(0.8, 0.8),
-  at(F64.nan(), 0.0),
-  at(0.0, F64.infinity()),
-  at(F64.max_value(), F64.min_value()),
-]
-
 test "a click off the board gives no cell and grows nothing" {
   var tiling = Tiling(each(4, 6, 7), 3)
   expect tiling.cell_under(View {}, each(off_board)) is none and tiling.size() == 1
@@ -31,7 +22,7 @@ test "a click off the board gives no cell and grows nothing" {
 }
 
 // A cell is just the places that are no nearer to any of its neighbors' middles than to its own.
-pub fn clicks_nearest_middle(edit tiling: Tiling, view: View, point: Point) -> Bool {
+fn clicks_nearest_middle(edit tiling: Tiling, view: View, point: Point) -> Bool {
   cell = tiling.cell_under(view, point) else return false
   away = ([cell] + tiling.neighbors(cell)).map(other => {
     distance(tiling.geometry(), point, tiling.outline(view, other).middle)
@@ -40,12 +31,13 @@ pub fn clicks_nearest_middle(edit tiling: Tiling, view: View, point: Point) -> B
   away.all(other => away[0] <= other + 1e-7)
 }
 
-test "a click gives the cell whose middle is nearest" (turns: List<u8>, spot: Spot) {
+test "a click gives the cell whose middle is nearest" (turns: List<u8>, drags: Drags, spot: Spot) {
   (sides, meeting) = each(shapes)
   var tiling = Tiling(sides, meeting)
-  view = View { center: wander(edit tiling, origin, turns), rotation: 1.0, segments: 1 }
-  limit = if tiling.geometry() == :flat { 0.95 } else { 0.995 }
-  expect clicks_nearest_middle(edit tiling, view, spot.within(limit))
+  start = View { center: wander(edit tiling, origin, turns), rotation: 1.0, segments: 1 }
+  point = spot.within(reach(tiling))
+  expect clicks_nearest_middle(edit tiling, start, point)
+  expect clicks_nearest_middle(edit tiling, drag_about(edit tiling, start, drags), point)
 }
 
 test "a click on an edge or at a corner gives a cell that touches it" {

@@ -42,6 +42,7 @@ type CellCall =
   | outline_around
   | panned
   | cell_under
+  | dragged
 
 fn pass_cell(edit tiling: Tiling, call: CellCall, cell: Cell) {
   point = Point { x: 0.0, y: 0.0 }
@@ -63,6 +64,7 @@ fn pass_cell(edit tiling: Tiling, call: CellCall, cell: Cell) {
     :outline_around => _ = tiling.outline(View { center: cell }, origin)
     :panned => _ = tiling.panned(View { center: cell }, 0)
     :cell_under => _ = tiling.cell_under(View { center: cell }, point)
+    :dragged => _ = tiling.dragged(View { center: cell }, point, point)
   }
 }
 

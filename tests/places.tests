@@ -11,6 +11,15 @@ pub fn gap(a: Point, b: Point) -> F64 { (a.x - b.x).hypot(a.y - b.y) }
 
 pub fn radius(point: Point) -> F64 { point.x.hypot(point.y) }
 
+pub const off_board: List<Point> = [
+  at(0.996, 0.0),
+  at(0.0, -(0.995.nextafter(1.0))),
+  at(0.8, 0.8),
+  at(F64.nan(), 0.0),
+  at(0.0, F64.infinity()),
+  at(F64.max_value(), F64.min_value()),
+]
+
 // A generated point of the disk.
 pub data Spot { out: u8, around: u8 }
 
