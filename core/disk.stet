@@ -4,6 +4,7 @@
 // million steps from the origin as it is at the origin.
 
 import math { pi, tau }
+import ./curves { default_segments, rim }
 import ./grid { Grid }
 import ./mesh { Cell, Side, origin }
 import ./rings
@@ -15,8 +16,9 @@ pub data View {
   // Turns the picture about the middle of the disk, in radians. With no offset, it's the direction
   // of the middle of the center's edge 0.
   rotation: F64 = 0.0,
-  // Edges are curved, so each is drawn as this many straight lines.
-  segments: Int = 8,
+  // Edges are curved, so each is drawn as this many straight lines. A dragged view adds more where
+  // it needs them.
+  segments: Int = default_segments,
   // The place in the center that's under the middle of the disk. A drag sets it, in stereographic
   // coordinates with the center's middle at 0 and its edge 0 to the right.
   offset: Point = zero,
@@ -24,13 +26,12 @@ pub data View {
 
 pub data Outline {
   cell: Cell,
-  // The cell that's opposite the view's center on a sphere has the whole rim as its middle, and
-  // this is then (1, 0).
+  // A sphere's far point is spread over the whole rim. If it's a cell's middle, this is (1, 0).
   middle: Point,
   // Each edge's points, in the order of the edges. An edge runs counterclockwise around its cell.
   edges: List<List<Point>>,
-  // The polygons to fill, as one shape, by either fill rule. There's one, except that the far cell
-  // of a sphere is the band between its edges and the rim.
+  // The polygons to fill, as one shape, by either fill rule. There's one, except that the cell
+  // around a sphere's far point is the band between its edges and the rim.
   borders: List<List<Point>>,
 }
 
@@ -97,7 +98,10 @@ pub fn dragged(edit grid: Grid, view: View, from: Point, to: Point) -> View {
   if not is_on_board(from) or not is_on_board(to) { return view }
 
   (center, frame) = slide(edit grid, view, from, to)
-  View { ..view, center, rotation: frame.angle(), offset: frame.offset() }
+
+  // A view with no offset is drawn more plainly, and dragging back has to restore that too.
+  offset = if length(frame.offset()) < 1e-10 { zero } else { frame.offset() }
+  View { ..view, center, rotation: frame.angle(), offset }
 }
 
 // Slides the board, and walks from the view's center to the cell that's then under the middle of
@@ -124,49 +128,76 @@ fn View.angle(self) -> F64 { @rotation.floor_mod(tau) }
 fn View.frame(self, measures: Space) -> Motion { measures.frame(@offset, @angle()) }
 
 // Every cell has the same edges in its own frame, so they're worked out once for a drawing.
-type Pen { space: Space, segments: Int, edges: List<List<Point>> }
+type Pen { space: Space, segments: Int, is_dragged: Bool, edges: List<List<Point>> }
 
 fn Pen.new(grid: Grid, view: View) -> Pen {
   measures = Space(grid.shape)
   edges = List.filled_by(grid.shape.sides, edge => measures.edge_points(edge, view.segments))
-  Pen { space: measures, segments: view.segments, edges }
+  Pen { space: measures, segments: view.segments, is_dragged: view.offset != zero, edges }
 }
 
 fn Pen.draw(self, cell: Cell, frame: Motion) -> Outline {
-  edges = @edges.map(points => @project_edge(frame, points))
+  edges = List.filled_by(@edges.size, edge => @project_edge(frame, edge))
 
   var border = List<Point>()
   for i, points in edges {
-    border.extend(points[..@segments])
+    last = points.size - 1
+    border.extend(points[..last])
 
-    // The corner that's opposite a tetrahedron's center opens out into a stretch of the rim.
-    if @space.project(frame, @edges[i][@segments]) is none {
-      from = angle_of(points[@segments])
+    // A corner at a sphere's far point opens out into a stretch of the rim.
+    if @corner(frame, i + 1) is none {
+      from = angle_of(points[last])
       to = angle_of(edges[(i + 1) % edges.size][0])
-      border.extend(rim(from, (to - from).floor_mod(tau), @segments))
+      count = if @is_dragged { max(@segments, default_segments) } else { @segments }
+      border.extend(rim(from, (to - from).floor_mod(tau), count))
     }
   }
 
-  if @space.project(frame, zero) is some(middle) {
-    Outline { cell, middle, edges, borders: [border] }
+  middle = @space.project(frame, zero) else unit(0.0)
+  if @space.geometry == :spherical and curves.encircles_clockwise(border) {
+    Outline { cell, middle, edges, borders: [border, @whole_rim(border)] }
   } else {
-    // The rim is drawn as straight lines too. Starting beyond a corner keeps them off the edges.
-    whole_rim = rim(angle_of(border[0]), tau, border.size)
-    Outline { cell, middle: unit(0.0), edges, borders: [border, whole_rim] }
+    Outline { cell, middle, edges, borders: [border] }
   }
 }
 
-fn Pen.project_edge(self, frame: Motion, points: [Point]) -> List<Point> {
-  points.map(point => @space.project(frame, point) else @end_on_rim(frame, points))
+// The rim is drawn as straight lines too, and they mustn't cut across the far cell's edges. If that
+// cell is centered on the far point, it's enough to start beyond a corner.
+fn Pen.whole_rim(self, border: [Point]) -> List<Point> {
+  if @is_dragged { return curves.rim_beyond(border, @segments) }
+  rim(angle_of(border[0]), tau, border.size)
 }
 
-// An edge that ends opposite the center runs straight out to the rim from its other end.
-fn Pen.end_on_rim(self, frame: Motion, points: [Point]) -> Point {
-  other_end = @space.project(frame, points[0]) else @space.project(frame, points[@segments])
+fn Pen.project_edge(self, frame: Motion, edge: Int) -> List<Point> {
+  points = @edges[edge]
+  if not @is_dragged {
+    return points.map(point => @project(frame, point) else @end_on_rim(frame, edge))
+  }
+
+  start = @corner(frame, edge) else @end_on_rim(frame, edge)
+  end = @corner(frame, edge + 1) else @end_on_rim(frame, edge)
+  between = points[1..@segments].filter_map(point => @project(frame, point))
+  curves.refined(@space.geometry, [start] + between + [end], @segments)
+}
+
+// Returns the corner that an edge starts from, unless it's a sphere's far point.
+fn Pen.corner(self, frame: Motion, edge: Int) -> Point? {
+  @project(frame, @edges[edge % @edges.size][0])
+}
+
+// A drag can bring a point so near a sphere's far point that rounding decides its direction, and
+// two cells would disagree about that. So it counts as the far point.
+fn Pen.project(self, frame: Motion, point: Point) -> Point? {
+  drawn = try @space.project(frame, point)
+  if @is_dragged and @space.geometry == :spherical and curves.from_far_point(drawn) < 3e-5 {
+    return none
+  }
+
+  drawn
+}
+
+// An edge that ends at the far point runs straight out to the rim from its other end.
+fn Pen.end_on_rim(self, frame: Motion, edge: Int) -> Point {
+  other_end = @corner(frame, edge) else @corner(frame, edge + 1)
   unit(angle_of(other_end else panic("an edge's two ends are different points")))
-}
-
-// Returns points along the rim, counterclockwise, and leaves out the one where the sweep ends.
-fn rim(from: F64, sweep: F64, count: Int) -> List<Point> {
-  List.filled_by(count, i => unit(from + sweep * F64(i) / F64(count)))
 }

@@ -22,15 +22,18 @@ fn real(x: F64) -> Point { Point { x, y: 0.0 } }
 
 pub fn length(a: Point) -> F64 { (a.x * a.x + a.y * a.y).sqrt() }
 
-fn conjugate(a: Point) -> Point { Point { x: a.x, y: -a.y } }
+pub fn conjugate(a: Point) -> Point { Point { x: a.x, y: -a.y } }
 
-fn scaled(a: Point, factor: F64) -> Point { Point { x: a.x * factor, y: a.y * factor } }
+pub fn scaled(a: Point, factor: F64) -> Point { Point { x: a.x * factor, y: a.y * factor } }
 
-fn sum(a: Point, b: Point) -> Point { Point { x: a.x + b.x, y: a.y + b.y } }
+pub fn sum(a: Point, b: Point) -> Point { Point { x: a.x + b.x, y: a.y + b.y } }
 
-fn product(a: Point, b: Point) -> Point {
+pub fn product(a: Point, b: Point) -> Point {
   Point { x: a.x * b.x - a.y * b.y, y: a.x * b.y + a.y * b.x }
 }
+
+// Returns the shorter turn from one point's direction to another's.
+pub fn sweep(from: Point, to: Point) -> F64 { angle_of(product(to, conjugate(from))) }
 
 fn quotient(a: Point, b: Point) -> Point {
   scaled(product(a, conjugate(b)), 1.0 / (b.x * b.x + b.y * b.y))
@@ -64,7 +67,13 @@ const flat_scale = 0.3
 
 // The last three are the coordinates of points that are as far from 0 as a cell's center is from a
 // neighbor's center, as it is from an edge, and as the middle of an edge is from a corner.
-pub type Space { geometry: Geometry, sides: Int, to_neighbor: F64, to_edge: F64, half_edge: F64 }
+pub type Space {
+  pub readonly geometry: Geometry,
+  sides: Int,
+  to_neighbor: F64,
+  to_edge: F64,
+  half_edge: F64,
+}
 
 pub fn Space.new(shape: Shape) -> Space {
   // These are the acute angles of the right triangle between a cell's center, the middle of an edge

@@ -1,19 +1,8 @@
 import math { pi }
 import tilings { Outline, Point, Side, Tiling, View, origin }
+import ./pictures { any_cross, are_near, is_on_disk, leftness, lines, points }
 import ./places { gap, radius }
 import ./walks { wander }
-
-fn points(outline: Outline) -> List<Point> {
-  (outline.edges + outline.borders).flat_map(line => line) + [outline.middle]
-}
-
-fn is_on_disk(outline: Outline) -> Bool {
-  points(outline).all(point => radius(point) < 1.0 + 1e-12)
-}
-
-fn are_near(a: [Point], b: [Point]) -> Bool {
-  a.size == b.size and List.filled_by(a.size, i => gap(a[i], b[i])).all(error => error < 1e-9)
-}
 
 // This is positive for a shape that lies on the left of its borders.
 fn area(outline: Outline) -> F64 {
@@ -101,15 +90,6 @@ test "the far cell of a sphere is the band between its edges and the rim" (turns
   expect far.borders[0] == along_edges(far) and far.borders[1].all(is_on_rim)
 }
 
-// This is positive if the point is on the left of the line from a to b.
-fn leftness(a: Point, b: Point, point: Point) -> F64 {
-  (b.x - a.x) * (point.y - a.y) - (b.y - a.y) * (point.x - a.x)
-}
-
-fn lines(border: [Point]) -> List<(Point, Point)> {
-  List.filled_by(border.size, i => (border[i], border[(i + 1) % border.size]))
-}
-
 test "the far cell's rim goes around its edges, even in a coarse picture that's turned" {
   (meeting, segments) = each((4, 1), (5, 1), (5, 2))
   var tiling = Tiling(3, meeting)
@@ -119,17 +99,7 @@ test "the far cell's rim goes around its edges, even in a coarse picture that's 
   }
 }
 
-// Lines that only touch, as those of neighboring cells do, don't count.
-fn has_crossing(borders: [List<Point>]) -> Bool {
-  all = borders.flat_map(lines)
-  all.any(((a, b)) => all.any(((c, d)) => separates(a, b, c, d) and separates(c, d, a, b)))
-}
-
-// Whether the line through a and b passes between c and d.
-fn separates(a: Point, b: Point, c: Point, d: Point) -> Bool {
-  (one, other) = (leftness(a, b, c), leftness(a, b, d))
-  min(one, other) < -1e-9 and max(one, other) > 1e-9
-}
+fn has_crossing(borders: [List<Point>]) -> Bool { any_cross(borders.flat_map(lines)) }
 
 test "borders don't cross, however coarse or turned the picture" (turns: List<u8>, degrees: u16) {
   (sides, meeting, segments) = (each(3..=6), each(3..=6), each(1..=3))

@@ -1,0 +1,107 @@
+// A drag can put a sphere's far point anywhere.
+
+import tilings { Point, Tiling, View, origin }
+import ./pictures { any_cross, fit_together, is_only_in, leftness, lines, winding }
+import ./places { at, polar, radius }
+import ./walks { Drag, Drags, drag_about }
+
+const middle = at(0.0, 0.0)
+
+const spheres: List<(Int, Int)> = [(3, 3), (4, 3), (3, 4), (5, 3), (3, 5)]
+
+test "the far side of a cube, with the far point on an edge or near it" {
+  var cube = Tiling(4, 3)
+  x = each(0.24, 0.25, 0.26)
+  view = cube.dragged(View {}, at(x, 0.0), middle)
+  if x != 0.25 {
+    expect cube.address(view.center) == if x < 0.25 { [] } else { [0] }
+  }
+
+  outlines = cube.outlines(view, 2)
+  expect outlines.size == 6
+  cases: List<(Point, List<Int>)> = [
+    (at(0.1, 0.0), [0]),
+    (at(-0.1, 0.0), []),
+    (at(0.9, 0.0), [0, 2]),
+    (at(-0.9, 0.0), [2]),
+    (at(0.0, 0.5), [1]),
+    (at(0.0, -0.5), [3]),
+  ]
+
+  for (point, address) in cases {
+    cell = try cube.cell_under(view, point)
+    expect cube.address(cell) == address and is_only_in(outlines, cell, point)
+  }
+}
+
+// Returns a view whose far point is a little way from a cell's middle, a corner or a point of an
+// edge, where `target` says which.
+fn aimed(edit sphere: Tiling, segments: Int, target: Int, miss: Point) -> View {
+  start = View { rotation: 1.0, segments: 8 }
+  outline = sphere.outline(start, sphere.neighbor(origin, 0))
+  place = if target < 0 { outline.middle } else { outline.edges[0][target] }
+  opposite = polar(radius(place) - 1.0, place.y.atan2(place.x))
+  View { ..sphere.dragged(start, opposite, miss), segments }
+}
+
+// Returns how near a straight line comes to the middle of the disk.
+fn nearest(a: Point, b: Point) -> F64 {
+  (dx, dy) = (b.x - a.x, b.y - a.y)
+  along = if a == b {
+    0.0
+  } else {
+    (-(a.x * dx + a.y * dy) / (dx * dx + dy * dy)).clamp(0.0, 1.0)
+  }
+
+  radius(at(a.x + along * dx, a.y + along * dy))
+}
+
+// Checks what has to hold of a whole sphere, however few its segments.
+fn expect_whole(edit sphere: Tiling, view: View) {
+  // These are drawn as they were before there were drags, which outlines.tests covers.
+  if view.offset == middle and view.segments < 8 { return }
+
+  outlines = sphere.outlines(view, 9)
+  expect fit_together(edit sphere, outlines)
+
+  // Near the rim, two edges can run closer together than their lines keep to them.
+  all = outlines.flat_map(outline => outline.borders.flat_map(lines))
+  expect not any_cross(all.filter(((a, b)) => max(radius(a), radius(b)) < 0.9))
+
+  // The far cell's edges stay inside its rim.
+  for far in outlines.filter(outline => outline.borders.size == 2) {
+    for (a, b) in lines(far.borders[1]) {
+      expect far.borders[0].all(point => leftness(a, b, point) > -1e-9)
+    }
+  }
+
+  // No line between two points on the far half cuts in toward the middle.
+  for (a, b) in all {
+    outer = min(radius(a), radius(b))
+    if outer > 0.55 { expect nearest(a, b) > outer - 0.02 }
+  }
+
+  // Each point is painted once.
+  for i in 1..=40 {
+    point = polar(0.9 * (F64(i) / 40.0).sqrt(), 2.4 * F64(i))
+    expect outlines.filter_map(outline => nonzero(winding(outline, point))) == [1]
+  }
+}
+
+fn nonzero(number: Int) -> Int? {
+  if number == 0 { none } else { number }
+}
+
+test "a sphere is whole with its far point at or near a middle, a corner or an edge" {
+  (sides, meeting) = each(spheres)
+  var sphere = Tiling(sides, meeting)
+  miss = polar(each(0.0, 1e-12, 1e-9, 9e-6, 1e-5, 1e-3, 0.03), each(1.0, 2.5))
+  expect_whole(edit sphere, aimed(edit sphere, each(1, 8), each(-1, 0, 3, 4), miss))
+}
+
+test "a sphere is whole after any drags" (drags: Drags, last: Drag) {
+  (sides, meeting) = each(spheres)
+  var sphere = Tiling(sides, meeting)
+  view = drag_about(edit sphere, View { segments: each(1, 2, 8) }, drags + [last])
+  expect_whole(edit sphere, view)
+}
