@@ -15,6 +15,7 @@ pub type Call =
   | route(Cell, Cell)
   | cell_at(List<Int>)
   | outlines(View, Size)
+  | outlines_within(View, F64)
   | outline(View, Cell)
   | panned(View, Int)
   | cell_under(View, Point)
@@ -113,6 +114,7 @@ fn make(edit tiling: Tiling<Text>, call: Call) {
     :route(from, to) => _ = tiling.route(from, to)
     :cell_at(address) => _ = tiling.cell_at(address)
     :outlines(view, radius) => _ = tiling.outlines(view, radius)
+    :outlines_within(view, radius) => _ = tiling.outlines_within(view, radius) catch _ {}
     :outline(view, cell) => _ = tiling.outline(view, cell)
     :panned(view, edge) => _ = tiling.panned(view, edge)
     :cell_under(view, point) => _ = tiling.cell_under(view, point)

@@ -15,6 +15,7 @@ import ./core/space
 
 pub type Cell = mesh.Cell
 pub type Geometry = shape.Geometry
+pub type InvalidRadius = disk.InvalidRadius
 pub type InvalidShape = shape.InvalidShape
 pub type Outline = disk.Outline
 pub type Point = space.Point
@@ -232,6 +233,16 @@ pub fn Tiling.outlines(edit self, view: View, radius: Size) -> List<Outline> {
   require @has(view.center)
 
   disk.outlines(edit @grid, view, radius)
+}
+
+// Returns the outlines of the cells that have some part within `radius` of the middle of the disk.
+// The view's center is first, and the order doesn't depend on what's been grown. It fails unless
+// the radius is at least 0 and under 1.
+pub fn Tiling.outlines_within(edit self, view: View, radius: F64) -> List<Outline>
+    fails InvalidRadius {
+  require @has(view.center)
+
+  disk.outlines_within(edit @grid, view, radius)
 }
 
 // Returns one cell's outline, however far it is from the view's center.

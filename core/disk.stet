@@ -35,6 +35,14 @@ pub data Outline {
   borders: List<List<Point>>,
 }
 
+pub data InvalidRadius { radius: F64 }
+
+pub InvalidRadius is Shown {
+  fn text(self) -> Text {
+    "a radius on the disk has to be at least 0 and under 1, not {@radius}"
+  }
+}
+
 // Returns the outlines of the cells in rings 0 to `radius` around the view's center.
 pub fn outlines(edit grid: Grid, view: View, radius: Size) -> List<Outline> {
   pen = Pen(grid, view)
@@ -55,6 +63,30 @@ pub fn outlines(edit grid: Grid, view: View, radius: Size) -> List<Outline> {
     }
 
     inner_frames = frames
+  }
+
+  drawn
+}
+
+// The straight line from the middle to any place within the radius crosses only edges that are
+// within it too. So a search across those edges finds every cell, and grows no others for itself.
+pub fn outlines_within(edit grid: Grid, view: View, radius: F64) -> List<Outline> {
+  if not (0.0 <= radius < 1.0) { fail InvalidRadius { radius } }
+
+  pen = Pen(grid, view)
+  var drawn = List<Outline>(), seen = Set.of([view.center]), waiting = Deque<(Cell, Motion)>()
+  waiting.push_back((view.center, view.frame(pen.space)))
+  while waiting.pop_front() is some((cell, frame)) {
+    drawn.push(pen.draw(cell, frame))
+    for edge in 0..grid.shape.sides {
+      // An edge that just touches the circle counts, whichever way it's rounded.
+      if pen.space.clearance(frame, edge) > radius + 1e-12 { continue }
+
+      entered = grid.cross(Side { cell, edge })
+      if seen.add(entered.cell) {
+        waiting.push_back((entered.cell, pen.space.across(frame, edge, entered.edge)))
+      }
+    }
   }
 
   drawn

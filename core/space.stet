@@ -141,6 +141,20 @@ pub fn Space.exit_toward_middle(self, frame: Motion) -> Int? {
   if product(above, conjugate(below)).x > 0.0 { edge } else { none }
 }
 
+// Returns how near an edge of a cell comes to the middle of the disk, as it's drawn.
+pub fn Space.clearance(self, frame: Motion, edge: Int) -> F64 {
+  own = @compose(frame, @edge_frame(edge))
+  (numerator, denominator) = @apply(own.inverse(), zero)
+
+  // The perpendicular from the middle of the disk meets the edge's line at `rise / run`.
+  k = curvature(@geometry)
+  rise = 2.0 * product(numerator, conjugate(denominator)).y
+  level = length(denominator).powi(2) - k * length(numerator).powi(2)
+  run = level + (level * level + k * rise * rise).abs().sqrt()
+  y = if rise.abs() < @half_edge * run { rise / run } else { @half_edge.copysign(rise) }
+  @project(own, Point { x: 0.0, y }).map(length) else 1.0
+}
+
 // Slides a frame along the shortest line, so that the place that was drawn at one point is drawn at
 // another.
 pub fn Space.slide(self, frame: Motion, from: Point, to: Point) -> Motion {

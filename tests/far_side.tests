@@ -17,7 +17,7 @@ test "the far side of a cube, with the far point on an edge or near it" {
     expect cube.address(view.center) == if x < 0.25 { [] } else { [0] }
   }
 
-  outlines = cube.outlines(view, 2)
+  outlines = cube.outlines_within(view, 0.99)
   expect outlines.size == 6
   cases: List<(Point, List<Int>)> = [
     (at(0.1, 0.0), [0]),

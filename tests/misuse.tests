@@ -38,6 +38,7 @@ type CellCall =
   | route_to
   | address
   | outlines
+  | outlines_within
   | outline_of
   | outline_around
   | panned
@@ -60,6 +61,7 @@ fn pass_cell(edit tiling: Tiling, call: CellCall, cell: Cell) {
     :route_to => _ = tiling.route(origin, cell)
     :address => _ = tiling.address(cell)
     :outlines => _ = tiling.outlines(View { center: cell }, 0)
+    :outlines_within => _ = tiling.outlines_within(View { center: cell }, 0.0) catch _ {}
     :outline_of => _ = tiling.outline(View {}, cell)
     :outline_around => _ = tiling.outline(View { center: cell }, origin)
     :panned => _ = tiling.panned(View { center: cell }, 0)
