@@ -1,7 +1,9 @@
 // A drag can put a sphere's far point anywhere.
 
 import tilings { Point, Tiling, View, origin }
-import ./pictures { any_cross, fit_together, is_only_in, leftness, lines, winding }
+import ./pictures {
+  any_cross, expect_clicks_are_seen, fit_together, is_only_in, leftness, lines, winding,
+}
 import ./places { at, polar, radius }
 import ./walks { Drag, Drags, drag_about }
 
@@ -96,7 +98,9 @@ test "a sphere is whole with its far point at or near a middle, a corner or an e
   (sides, meeting) = each(spheres)
   var sphere = Tiling(sides, meeting)
   miss = polar(each(0.0, 1e-12, 1e-9, 9e-6, 1e-5, 1e-3, 0.03), each(1.0, 2.5))
-  expect_whole(edit sphere, aimed(edit sphere, each(1, 8), each(-1, 0, 3, 4), miss))
+  view = aimed(edit sphere, each(1, 8), each(-1, 0, 3, 4), miss)
+  expect_whole(edit sphere, view)
+  if view.segments == 8 { expect_clicks_are_seen(edit sphere, view, 0.98) }
 }
 
 test "a sphere is whole after any drags" (drags: Drags, last: Drag) {

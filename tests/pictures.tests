@@ -1,7 +1,8 @@
 // Helpers for looking at outlines.
 
-import tilings { Cell, Outline, Point, Side, Tiling }
-import ./places { gap, radius }
+import math { tau }
+import tilings { Cell, Outline, Point, Side, Tiling, View }
+import ./places { at, gap, polar, radius }
 
 pub fn points(outline: Outline) -> List<Point> {
   (outline.edges + outline.borders).flat_map(line => line) + [outline.middle]
@@ -67,4 +68,45 @@ pub fn winding(outline: Outline, point: Point) -> Int {
 pub fn is_only_in(outlines: [Outline], cell: Cell, point: Point) -> Bool {
   outlines.any(outline => outline.cell == cell)
     and outlines.all(outline => winding(outline, point) == if outline.cell == cell { 1 } else { 0 })
+}
+
+// Whether a point is at least 0.02 from every true edge, going by clicks all around it.
+fn is_clear(edit tiling: Tiling, view: View, point: Point) -> Bool {
+  cell = tiling.cell_under(view, point)
+  for i in 0..64 {
+    step = polar(0.02, tau * F64(i) / 64.0)
+    if tiling.cell_under(view, at(point.x + step.x, point.y + step.y)) != cell { return false }
+  }
+
+  true
+}
+
+// A line strays furthest from its edge near its middle, so these points are the likeliest to be
+// painted for the wrong cell. Short lines can't stray far.
+fn beside_lines(outline: Outline) -> List<Point> {
+  var found = List<Point>()
+  for border in outline.borders {
+    for i, a in border {
+      b = border[(i + 1) % border.size]
+      (dx, dy) = (b.x - a.x, b.y - a.y)
+      if dx.hypot(dy) < 0.04 { continue }
+      for t in [0.25, 0.5, 0.75] {
+        found.push(at(a.x + t * dx - 1e-6 * dy, a.y + t * dy + 1e-6 * dx))
+        found.push(at(a.x + t * dx + 1e-6 * dy, a.y + t * dy - 1e-6 * dx))
+      }
+    }
+  }
+
+  found
+}
+
+pub fn expect_clicks_are_seen(edit tiling: Tiling, view: View, limit: F64) {
+  outlines = tiling.outlines_within(view, limit)
+  scattered = List.filled_by(50, i => polar(limit * (F64(i) / 50.0).sqrt(), 2.4 * F64(i)))
+  for point in scattered + outlines.flat_map(beside_lines) {
+    if radius(point) >= limit { continue }
+
+    cell = tiling.cell_under(view, point) else panic("the point is on the board")
+    expect is_only_in(outlines, cell, point) or not is_clear(edit tiling, view, point)
+  }
 }
