@@ -1,7 +1,7 @@
 // Tries the package at sizes that are too large for the other tests, and logs how long each takes.
 
 import random
-import tilings { Side, Tiling, View, origin }
+import tilings { Point, Side, Tiling, View, origin }
 
 fn run<E>(job: Literal, is_right: fn() -> Bool fails E) -> Bool fails E {
   start = Clock.monotonic()
@@ -62,6 +62,38 @@ fn draws_heptagons() -> Bool {
     and outlines.all(outline => outline.borders[0].all(point => point.x.hypot(point.y) < 1.0))
 }
 
+const middle = Point { x: 0.0, y: 0.0 }
+
+// This too would take hours if a drag, a click or a fill got slower far from the origin.
+fn plays_on_the_way(sides: Int, meeting: Int) -> Bool {
+  var tiling = Tiling(sides, meeting), view = View { segments: 1 }
+  for _ in 0..100_000 {
+    view = tiling.dragged(view, Point { x: 0.5, y: 0.0 }, middle)
+    for outline in tiling.outlines_within(view, 0.4) {
+      if tiling.cell_under(view, outline.middle) != outline.cell { return false }
+    }
+  }
+
+  tiling.distance(origin, view.center) > 50_000
+}
+
+fn fills_heptagons() -> Bool {
+  var tiling = Tiling(7, 3)
+  outlines = tiling.outlines_within(View {}, 0.9999)
+  outlines.size > 100_000 and Set.of(outlines.map(outline => outline.cell)).size == outlines.size
+}
+
+// The rim is where the plane is slowest, and a diagonal is the longest way to it.
+fn reaches_rim_of_squares() -> Bool {
+  var tiling = Tiling(4, 4)
+  (corner, opposite) = (Point { x: 0.7035, y: 0.7035 }, Point { x: -0.7035, y: -0.7035 })
+  clicked = tiling.cell_under(View {}, corner)
+  view = tiling.dragged(View {}, corner, opposite)
+  tiling.cell_under(view, opposite) == clicked
+    and tiling.size() < 200_000
+    and 70_000 < tiling.outlines_within(View {}, 0.99).size < 72_000
+}
+
 fn main() -> u8 {
   results = [
     run("13 rings of heptagons", grows_heptagons),
@@ -71,6 +103,10 @@ fn main() -> u8 {
     run("routes to neighbors along a row of squares", () => looks_around_on_the_way(4, 4, 2)),
     run("routes to neighbors along a row of pentagons", () => looks_around_on_the_way(5, 4, 3)),
     run("outlines of 10 rings of heptagons", draws_heptagons),
+    run("100,000 drags, fills and clicks among heptagons", () => plays_on_the_way(7, 3)),
+    run("100,000 drags, fills and clicks among pentagons", () => plays_on_the_way(5, 4)),
+    run("a fill of heptagons out to 0.9999", fills_heptagons),
+    run("a click, a drag and a fill at the rim of the squares", reaches_rim_of_squares),
   ]
 
   if results.has(false) { 1 } else { 0 }
