@@ -112,7 +112,7 @@ pub fn panned(edit grid: Grid, view: View, edge: Int) -> View {
   entered = grid.cross(Side { cell: view.center, edge })
   measures = Space(grid.shape)
   behind = view.angle() + measures.direction(edge) + pi
-  twist = measures.twist(measures.neighbor(edge), view.offset)
+  twist = if view.is_dragged() { measures.twist(measures.neighbor(edge), view.offset) } else { 0.0 }
   rotation = (behind - measures.direction(entered.edge) + twist).floor_mod(tau)
   View { ..view, center: entered.cell, rotation, offset: zero }
 }
@@ -157,7 +157,11 @@ fn slide(edit grid: Grid, view: View, from: Point, to: Point) -> (Cell, Motion) 
 // A huge angle would swallow the small ones that are added to it.
 fn View.angle(self) -> F64 { @rotation.floor_mod(tau) }
 
-fn View.frame(self, measures: Space) -> Motion { measures.frame(@offset, @angle()) }
+fn View.is_dragged(self) -> Bool { @offset != zero }
+
+fn View.frame(self, measures: Space) -> Motion {
+  if @is_dragged() { measures.frame(@offset, @angle()) } else { space.rotation(@angle()) }
+}
 
 // Every cell has the same edges in its own frame, so they're worked out once for a drawing.
 type Pen { space: Space, segments: Int, is_dragged: Bool, edges: List<List<Point>> }
@@ -165,19 +169,20 @@ type Pen { space: Space, segments: Int, is_dragged: Bool, edges: List<List<Point
 fn Pen.new(grid: Grid, view: View) -> Pen {
   measures = Space(grid.shape)
   edges = List.filled_by(grid.shape.sides, edge => measures.edge_points(edge, view.segments))
-  Pen { space: measures, segments: view.segments, is_dragged: view.offset != zero, edges }
+  Pen { space: measures, segments: view.segments, is_dragged: view.is_dragged(), edges }
 }
 
 fn Pen.draw(self, cell: Cell, frame: Motion) -> Outline {
   edges = List.filled_by(@edges.size, edge => @project_edge(frame, edge))
 
+  is_sphere = @space.geometry == :spherical
   var border = List<Point>()
   for i, points in edges {
     last = points.size - 1
     border.extend(points[..last])
 
     // A corner at a sphere's far point opens out into a stretch of the rim.
-    if @corner(frame, i + 1) is none {
+    if is_sphere and @corner(frame, i + 1) is none {
       from = angle_of(points[last])
       to = angle_of(edges[(i + 1) % edges.size][0])
       count = if @is_dragged { max(@segments, default_segments) } else { @segments }
@@ -186,7 +191,7 @@ fn Pen.draw(self, cell: Cell, frame: Motion) -> Outline {
   }
 
   middle = @space.project(frame, zero) else unit(0.0)
-  if @space.geometry == :spherical and curves.encircles_clockwise(border) {
+  if is_sphere and curves.encircles_clockwise(border) {
     Outline { cell, middle, edges, borders: [border, @whole_rim(border)] }
   } else {
     Outline { cell, middle, edges, borders: [border] }
@@ -203,7 +208,7 @@ fn Pen.whole_rim(self, border: [Point]) -> List<Point> {
 fn Pen.project_edge(self, frame: Motion, edge: Int) -> List<Point> {
   points = @edges[edge]
   if not @is_dragged {
-    return points.map(point => @project(frame, point) else @end_on_rim(frame, edge))
+    return points.map(point => @space.project(frame, point) else @end_on_rim(frame, edge))
   }
 
   start = @corner(frame, edge) else @end_on_rim(frame, edge)
@@ -230,6 +235,6 @@ fn Pen.project(self, frame: Motion, point: Point) -> Point? {
 
 // An edge that ends at the far point runs straight out to the rim from its other end.
 fn Pen.end_on_rim(self, frame: Motion, edge: Int) -> Point {
-  other_end = @corner(frame, edge) else @corner(frame, edge + 1)
+  other_end = @corner(frame, edge) else @project(frame, @edges[edge][@segments])
   unit(angle_of(other_end else panic("an edge's two ends are different points")))
 }

@@ -42,7 +42,7 @@ fn quotient(a: Point, b: Point) -> Point {
 // Takes z to (a z + b) / (conjugate(a) - curvature conjugate(b) z).
 pub type Motion { a: Point, b: Point }
 
-fn rotation(angle: F64) -> Motion { Motion { a: unit(angle / 2.0), b: zero } }
+pub fn rotation(angle: F64) -> Motion { Motion { a: unit(angle / 2.0), b: zero } }
 
 // Slides along a straight line, so that 0 goes to the point.
 fn translation(to: Point) -> Motion { Motion { a: real(1.0), b: to } }
