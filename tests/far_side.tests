@@ -109,3 +109,9 @@ test "a sphere is whole after any drags" (drags: Drags, last: Drag) {
   view = drag_about(edit sphere, View { segments: each(1, 2, 8) }, drags + [last])
   expect_whole(edit sphere, view)
 }
+
+test "a finely drawn sphere fits together with its far point near a corner or an edge" {
+  var sphere = Tiling(3, each(3, 5))
+  view = aimed(edit sphere, 5000, each(0, 3), polar(each(1e-9, 1e-5, 1e-3), 2.5))
+  expect fit_together(edit sphere, sphere.outlines(view, 9))
+}

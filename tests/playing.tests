@@ -1,8 +1,8 @@
 // The rules that a player would notice, across clicks, drags and fills.
 
 import tilings { Tiling, View, origin }
-import ./pictures { are_near, expect_clicks_are_seen, fit_together, points }
-import ./places { at, shapes }
+import ./pictures { are_near, expect_clicks_are_seen, fit_together, is_on_disk, points }
+import ./places { at, distance, polar, shapes }
 import ./walks { Drag, Drags, drag_about, reach }
 
 const middle = at(0.0, 0.0)
@@ -54,4 +54,32 @@ test "a long way among heptagons, the board is as exact as ever" {
   outlines = tiling.outlines_within(view, 0.9)
   expect outlines.size > 80 and fit_together(edit tiling, outlines)
   expect outlines.all(outline => tiling.cell_under(view, outline.middle) == outline.cell)
+}
+
+test "each point of a dragged edge is as far from one cell's middle as the other's" (drags: Drags) {
+  (sides, meeting) = each(shapes + [(3, 100)])
+  var tiling = Tiling(sides, meeting)
+  view = drag_about(edit tiling, View { segments: each(1, 8) }, drags)
+  for outline in tiling.outlines(view, if tiling.geometry() == :spherical { 9 } else { 1 }) {
+    for edge, line in outline.edges {
+      other = tiling.outline(view, tiling.neighbor(outline.cell, edge)).middle
+      for point in line {
+        own = distance(tiling.geometry(), point, outline.middle)
+        expect own.is_near(distance(tiling.geometry(), point, other), 1e-4)
+      }
+    }
+  }
+}
+
+test "extreme numbers can be dragged, clicked and filled" {
+  (sides, meeting) = each((3, Int.max_value()), (3, 1_000_000), (1000, 3), (100, Int.max_value()))
+  var tiling = Tiling(sides, meeting)
+  var view = View { rotation: each(0.0, F64.max_value()) }
+  for step in 0..20 {
+    (from, to) = (polar(0.9, F64(step)), polar(0.5, 2.0 * F64(step)))
+    held = tiling.cell_under(view, from)
+    view = tiling.dragged(view, from, to)
+    expect tiling.cell_under(view, to) == held
+    expect tiling.outlines_within(view, 0.5).all(is_on_disk)
+  }
 }
