@@ -241,6 +241,14 @@ pub fn Tiling.outlines(edit self, view: View, radius: Size) -> List<Outline> {
 pub fn Tiling.outlines_within(edit self, view: View, radius: F64) -> List<Outline>
     fails InvalidRadius {
   require @has(view.center)
+  claim succeeds == (radius >= 0.0 and radius < 1.0)
+  claim if fails { identical(self, old self) }
+  claim if succeeds { result.first()?.cell == view.center }
+  claim if succeeds {
+    every i, outline in result {
+      every j in 0..i { result[j].cell != outline.cell }
+    }
+  }
 
   disk.outlines_within(edit @grid, view, radius)
 }
@@ -265,10 +273,16 @@ pub fn Tiling.panned(edit self, view: View, edge: Int) -> View {
   disk.panned(edit @grid, view, edge)
 }
 
+pub spec fn is_on_board(point: Point) -> Bool {
+  (point.x * point.x + point.y * point.y).sqrt() <= 0.995
+}
+
 // Returns the cell that's drawn at a point of the disk, going by its true, curved edges. A point
 // that's more than 0.995 from the middle, or isn't finite, is off the board and gives none.
 pub fn Tiling.cell_under(edit self, view: View, point: Point) -> Cell? {
   require @has(view.center)
+  claim (result is not none) == is_on_board(point)
+  claim if result is some(cell) { @has(cell) } else { identical(self, old self) }
 
   disk.cell_under(edit @grid, view, point)
 }
@@ -278,6 +292,10 @@ pub fn Tiling.cell_under(edit self, view: View, point: Point) -> Cell? {
 // then under the middle of the disk. If either point is off the board, the view stays as it is.
 pub fn Tiling.dragged(edit self, view: View, from: Point, to: Point) -> View {
   require @has(view.center)
+  claim @has(result.center) and result.segments == view.segments
+  claim if not is_on_board(from) or not is_on_board(to) {
+    identical(result, view) and identical(self, old self)
+  }
 
   disk.dragged(edit @grid, view, from, to)
 }

@@ -68,28 +68,54 @@ pub fn outlines(edit grid: Grid, view: View, radius: Size) -> List<Outline> {
   drawn
 }
 
-// The straight line from the middle to any place within the radius crosses only edges that are
-// within it too. So a search across those edges finds every cell, and grows no others for itself.
 pub fn outlines_within(edit grid: Grid, view: View, radius: F64) -> List<Outline> {
   if not (0.0 <= radius < 1.0) { fail InvalidRadius { radius } }
 
   pen = Pen(grid, view)
-  var drawn = List<Outline>(), seen = Set.of([view.center]), waiting = Deque<(Cell, Motion)>()
-  waiting.push_back((view.center, view.frame(pen.space)))
-  while waiting.pop_front() is some((cell, frame)) {
-    drawn.push(pen.draw(cell, frame))
+  found = frames_within(edit grid, pen.space, view, radius)
+  List.filled_by(found.size, i => pen.draw(found[i].0, found[i].1))
+}
+
+// The straight line from the middle to any place within the radius crosses only edges that are
+// within it too. So a search across those edges finds every cell, and reaches no others.
+fn frames_within(
+  edit grid: Grid,
+  measures: Space,
+  view: View,
+  radius: F64,
+) -> List<(Cell, Motion)> {
+  claim result.size >= 1 and result[0].0 == view.center
+  claim are_distinct(result)
+
+  var found: List<(Cell, Motion)> = [(view.center, view.frame(measures))]
+  var seen = Set.of([view.center]), next = 0
+  while next < found.size {
+    invariant found.size >= 1 and found[0].0 == view.center
+    invariant are_distinct(found) and every item in found { seen.has(item.0) }
+
+    (cell, frame) = found[next]
+    next += 1
     for edge in 0..grid.shape.sides {
+      invariant found.size >= 1 and found[0].0 == view.center
+      invariant are_distinct(found) and every item in found { seen.has(item.0) }
+
       // An edge that just touches the circle counts, whichever way it's rounded.
-      if pen.space.clearance(frame, edge) > radius + 1e-12 { continue }
+      if measures.clearance(frame, edge) > radius + 1e-12 { continue }
 
       entered = grid.cross(Side { cell, edge })
       if seen.add(entered.cell) {
-        waiting.push_back((entered.cell, pen.space.across(frame, edge, entered.edge)))
+        found.push((entered.cell, measures.across(frame, edge, entered.edge)))
       }
     }
   }
 
-  drawn
+  found
+}
+
+spec fn are_distinct(found: [(Cell, Motion)]) -> Bool {
+  every i, item in found {
+    every j in 0..i { found[j].0 != item.0 }
+  }
 }
 
 pub fn outline(edit grid: Grid, view: View, cell: Cell) -> Outline {
@@ -118,7 +144,7 @@ pub fn panned(edit grid: Grid, view: View, edge: Int) -> View {
 }
 
 // Whether a point can be clicked or dragged. One that isn't finite can't.
-pub fn is_on_board(point: Point) -> Bool { length(point) <= 0.995 }
+fn is_on_board(point: Point) -> Bool { length(point) <= 0.995 }
 
 pub fn cell_under(edit grid: Grid, view: View, point: Point) -> Cell? {
   if not is_on_board(point) { return none }
@@ -173,6 +199,8 @@ fn Pen.new(grid: Grid, view: View) -> Pen {
 }
 
 fn Pen.draw(self, cell: Cell, frame: Motion) -> Outline {
+  claim result.cell == cell
+
   edges = List.filled_by(@edges.size, edge => @project_edge(frame, edge))
 
   is_sphere = @space.geometry == :spherical
