@@ -33,6 +33,7 @@ None.
   point is its middle, its `middle` is (1, 0). If it's a corner, each cell there borders part of the
   rim. An edge that passes through or near it runs along the rim, however few the segments.
 - Only a dragged view gives an edge more points than its segments call for.
+- A view that's dragged to within 1e-10 of its center's middle counts as not dragged.
 - A click goes by the true edges, whatever the segments. Within rounding of an edge or a corner, it
   gives any cell that touches it.
 - A drag slides the board without spinning, along the shortest line between the two places, or any
@@ -43,4 +44,5 @@ None.
   gives no cell, a drag from or to there returns the same view, and neither grows anything.
 - A fill gives each cell that has some part within its radius, once. The center is first, and the
   order doesn't depend on what's grown. It fails unless the radius is at least 0 and under 1.
+- A cell that just touches a fill's circle, to within rounding, is in the fill.
 - In a hyperbolic tiling, clicks, drags and fills are as quick and precise far out as at the origin.

@@ -2,8 +2,9 @@
 
 A Stet package that grows regular tilings of the sphere, the plane and the hyperbolic plane. You say
 how many sides a cell has and how many cells meet at a corner, and attach any data to the cells. It
-gives you neighbors, rings, shortest routes, and outlines on a disk around any cell. Cells are glued
-by counting around corners, so they keep their exact identity however far you go.
+gives you neighbors, rings, shortest routes, and outlines on a disk around any cell, which a player can
+drag and click on. Cells are glued by counting around corners, so they keep their exact identity
+however far you go.
 
 Add it to your project with `stet add DIR local/tilings`, where DIR is this folder.
 
@@ -31,6 +32,32 @@ fn main() {
 demo/main.stet draws a walk and the way home. Build it with `stet build demo/main.stet -o tmp/demo`,
 and run `tmp/demo 7 3 > tmp/heptagons.svg`. Try `5 4`, `6 3` and `3 5` too.
 
+## Dragging and clicking
+The pointer uses the same coordinates as outlines, on the unit disk with y up.
+
+```stet
+import local/tilings { Point, Tiling, View }
+
+fn main() {
+  var board = Tiling<Text>(7, 3), view = View {}
+
+  // The player drags. As the pointer moves, pass where it was and where it is now.
+  view = board.dragged(view, Point { x: 0.5, y: 0.2 }, Point { x: -0.3, y: 0.4 })
+
+  // The player clicks.
+  if board.cell_under(view, Point { x: -0.3, y: 0.4 }) is some(cell) { board.set(cell, "flag") }
+
+  // Redraw every cell that comes within 0.9 of the middle.
+  for outline in board.outlines_within(view, 0.9) {
+    Console.print("fill {outline.borders[0].size} points as {board.get(outline.cell) else "empty"}")
+  }
+}
+```
+
+A point that's more than 0.995 from the middle, or isn't finite, is off the board. A click there
+gives none, and a drag from or to there returns the same view. In curved space, dragging around a
+loop turns the picture.
+
 ## Calls
 A `Side` is a cell and one of its edges, which are numbered counterclockwise from 0. Reaching a cell
 may grow it, so most calls need a tiling that you can edit.
@@ -46,7 +73,10 @@ may grow it, so most calls need a tiling that you can edit.
 | `distance(from, to)`, `route(from, to)` | Return the fewest steps, or a shortest route's cells and edges. |
 | `address(cell)`, `cell_at(address)` | Turn a cell into a list of edges that you can save, and back. |
 | `outlines(view, radius)`, `outline(view, cell)` | Return points on the unit disk, with y up: each cell's `middle`, its `edges`, and the `borders` to fill. |
-| `panned(view, edge)` | Moves a `View` to a neighboring cell without spinning the picture. |
+| `outlines_within(view, radius)` | Returns the outlines of the cells that come within a radius of the middle, with the center first. It fails with `InvalidRadius` unless that's at least 0 and under 1. |
+| `panned(view, edge)` | Slides a neighbor of the center to the middle of the disk, without spinning the picture. |
+| `dragged(view, from, to)` | Slides the place at one point to another, along the shortest line and without spinning. The new center is the cell under the middle of the disk. |
+| `cell_under(view, point)` | Returns the cell that's drawn at a point, going by its true, curved edges. |
 
 A `Cell` belongs to the tiling that it came from. Another tiling, even a copy made before the cell
 was grown, can take it for a different cell without any warning, so use its address there.
@@ -55,6 +85,12 @@ A `View` has a `center`, a `rotation` in radians, and the number of `segments` t
 is drawn with. That's 8 unless you say, and under 4 a thin cell can come out badly. The hyperbolic
 plane is drawn as the Poincaré disk, the sphere with its far point spread around the rim, and the
 plane as if through a fisheye lens.
+
+A drag also sets the view's `offset`, which is the place in the center that's under the middle of
+the disk. Save it with the rest of the view, but don't move it out of that cell yourself. In a
+dragged view, an edge gets more points where it needs them, so don't count on `segments + 1`. With
+under 8 segments, that only happens on the far half of a sphere. An edge that passes through or near
+the far point runs along the rim, and two that run side by side there can overlap by a sliver.
 
 ## Cost
 Each cell takes 32 bytes and 8 more for each side, and is never freed. Only memory limits the sizes
@@ -67,7 +103,25 @@ n²/4 others, so limit the length of an address that someone sends you. A route 
 steps there can need at least as many cells for a moment.
 
 Between nearby cells, a route, a distance or an outline stays quick however far they are from the
-origin.
+origin. In a hyperbolic tiling, so do clicks, drags and fills: 100,000 drags among heptagons take a
+tenth of a second. A fill there has about ten times the cells for each 9 that you add to its radius,
+such as 85 heptagons at 0.9 and 1,079 at 0.99. Getting past a corner grows the cells around it, so
+with millions at a corner, a click or a drag near one is slow, and with billions it can fill memory.
+
+**The plane is costly near the rim,** where the lens squeezes hundreds of cells into the last
+hundredth of the radius. These are the most cells that one call needs in a new tiling of squares.
+Triangles and hexagons are similar.
+
+| Radius | A click there | A drag from there to the opposite side | A fill |
+|-|-|-|-|
+| 0.9 | 144 | 484 | 753, in 2 ms |
+| 0.99 | 11,000 | 45,000 | 71,000, in 0.2 s |
+| 0.995 | 45,000, in 10 ms | 180,000, in 30 ms | 284,000, in 1 s |
+
+Each outline takes over a kilobyte, and a fill of 0.999 would have 7 million. So fill the plane to
+about 0.95. Drags add up, too, and a center that's n steps out can need its n²/4 cells. Twelve of
+the longest drags along a diagonal grow 25 million, or 1.6 GB, so you may want to ignore the pointer
+beyond the radius that you fill.
 
 ## What's proved
 For every shape:
@@ -76,10 +130,14 @@ For every shape:
 - Crossing an edge and crossing back returns to the same cell, and an edge always leads to the same
   neighbor, whatever calls are made in between.
 - `neighbors` and `panned` go across the edges that they should, and `turned` stays in its cell and
-  counts around it. A pan changes only the view's center and rotation.
+  counts around it. A pan keeps the view's segments and clears its offset.
 - Each step of a route crosses the edge that it names, and the first starts where you asked.
 - `cell_at` crosses the edges that you give it, in turn. It returns none just when a number isn't an
   edge, and then it grows nothing.
+- A click gives a cell just when its point is on the board. Off the board, a drag returns the same
+  view, and neither call grows anything. A drag always keeps the view's segments.
+- A fill fails just when its radius isn't at least 0 and under 1, and then it grows nothing.
+  Otherwise the center is first, and no cell is listed twice.
 - A cell starts with no value, and a value stays on its cell until you change or remove it. Growth
   and changes to other cells leave it alone, and `occupied` lists just the cells that have one.
 
@@ -101,6 +159,7 @@ These panic if they fail:
   it's proved that none escapes the check.
 - No edge is glued twice, which the proofs about crossing back and about corners rely on.
 - A route ends where you asked.
+- A view's rotation is finite, it has at least one segment, and its offset is under 1.
 - The tiling has the cells and edges that you pass. It can't tell which tiling a cell came from.
 
 ## What's only tested
@@ -118,3 +177,10 @@ These panic if they fail:
 - Outlines lie on the disk and meet along their edges, to within rounding. Their borders follow
   those edges, and a pan doesn't spin the picture. A sphere's borders cover the disk, apart from
   where the straight segments cut off its rim.
+- A click gives the cell whose middle is nearest. With the default segments, a point that's more
+  than 0.02 from the rim and from every true edge is inside that cell's borders and no other's.
+- A drag carries its place along the shortest line without spinning, dragging back undoes it, and
+  the new center is under the middle of the disk. Outlines still meet after 100,000 drags, and with
+  a sphere's far point on or near an edge or a corner.
+- A fill has just the cells that come within its radius, in an order that doesn't depend on what's
+  been grown.

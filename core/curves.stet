@@ -26,7 +26,7 @@ pub fn refined(geometry: Geometry, points: [Point], segments: Int) -> List<Point
 }
 
 // Extends a line that ends at `from`.
-// allow(may-not-terminate): each level halves the angle that a line covers, and so how far it strays
+// allow(may-not-terminate): each level halves the angle that a line covers
 fn draw_to(edit line: List<Point>, geometry: Geometry, from: Point, to: Point, segments: Int) {
   if missing_point(geometry, from, to, segments) is some(between) {
     draw_to(edit line, geometry, from, between, segments)
