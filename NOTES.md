@@ -17,6 +17,8 @@ None.
    of no other.
 9. However far I drag, one place is still one cell with its value, and outlines still lie on the
    disk and meet.
+10. A zoom of 1 changes no picture and no answer, not even by rounding.
+11. At any zoom, a drag leaves the place that I took hold of under the pointer.
 
 ## Other rules
 - Distance counts edges crossed, so two cells that share only a corner aren't neighbors.
@@ -46,3 +48,9 @@ None.
   order doesn't depend on what's grown. It fails unless the radius is at least 0 and under 1.
 - A cell that just touches a fill's circle, to within rounding, is in the fill.
 - In a hyperbolic tiling, clicks, drags and fills are as quick and precise far out as at the origin.
+- A view's zoom is 1 unless I say. One that isn't from 0.25 to 10 panics, as no segments does.
+- A zoom of z draws the place from radius r in the same direction at (2/π) · arctan(z · tan(πr/2)).
+  Each point of an outline moves with its place, and so does its middle.
+- A click's or a drag's points, a fill's radius and the 0.995 are measured in the zoomed picture.
+- Drags and pans keep the zoom. Changing it leaves the same place under the middle of the disk, and
+  setting it back restores the picture.
