@@ -268,6 +268,7 @@ pub fn Tiling.panned(edit self, view: View, edge: Int) -> View {
     center: result.center,
     rotation: result.rotation,
     segments: view.segments,
+    zoom: view.zoom,
   })
 
   disk.panned(edit @grid, view, edge)

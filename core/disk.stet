@@ -6,6 +6,7 @@
 import math { pi, tau }
 import ./curves { default_segments, rim }
 import ./grid { Grid }
+import ./lens
 import ./mesh { Cell, Side, origin }
 import ./rings
 import ./routes
@@ -22,7 +23,9 @@ pub data View {
   // The place in the center that's under the middle of the disk. A drag sets it, in stereographic
   // coordinates with the center's middle at 0 and its edge 0 to the right.
   offset: Point = zero,
-} where rotation.is_finite() and segments >= 1 and length(offset) < 1.0
+  // How many times as large the very middle of the picture looks. The rim stays where it is.
+  zoom: F64 = 1.0,
+} where rotation.is_finite() and segments >= 1 and length(offset) < 1.0 and 0.25 <= zoom <= 10.0
 
 pub data Outline {
   cell: Cell,
@@ -190,18 +193,24 @@ fn View.frame(self, measures: Space) -> Motion {
 }
 
 // Every cell has the same edges in its own frame, so they're worked out once for a drawing.
-type Pen { space: Space, segments: Int, is_dragged: Bool, edges: List<List<Point>> }
+type Pen { space: Space, segments: Int, is_dragged: Bool, zoom: F64, edges: List<List<Point>> }
 
 fn Pen.new(grid: Grid, view: View) -> Pen {
   measures = Space(grid.shape)
   edges = List.filled_by(grid.shape.sides, edge => measures.edge_points(edge, view.segments))
-  Pen { space: measures, segments: view.segments, is_dragged: view.is_dragged(), edges }
+  Pen {
+    space: measures,
+    segments: view.segments,
+    is_dragged: view.is_dragged(),
+    zoom: view.zoom,
+    edges,
+  }
 }
 
 fn Pen.draw(self, cell: Cell, frame: Motion) -> Outline {
   claim result.cell == cell
 
-  edges = List.filled_by(@edges.size, edge => @project_edge(frame, edge))
+  edges = List.filled_by(@edges.size, edge => @zoom_edge(@project_edge(frame, edge)))
 
   is_sphere = @space.geometry == :spherical
   var border = List<Point>()
@@ -218,7 +227,7 @@ fn Pen.draw(self, cell: Cell, frame: Motion) -> Outline {
     }
   }
 
-  middle = @space.project(frame, zero) else unit(0.0)
+  middle = @space.project(frame, zero).map(point => lens.zoomed(point, @zoom)) else unit(0.0)
   if is_sphere and curves.encircles_clockwise(border) {
     Outline { cell, middle, edges, borders: [border, @whole_rim(border)] }
   } else {
@@ -233,6 +242,12 @@ fn Pen.whole_rim(self, border: [Point]) -> List<Point> {
   rim(angle_of(border[0]), tau, border.size)
 }
 
+fn Pen.zoom_edge(self, take points: List<Point>) -> List<Point> {
+  if @zoom == 1.0 { return points }
+  points.map(point => lens.zoomed(point, @zoom))
+}
+
+// Returns an edge as it's drawn with a zoom of 1.
 fn Pen.project_edge(self, frame: Motion, edge: Int) -> List<Point> {
   points = @edges[edge]
   if not @is_dragged {

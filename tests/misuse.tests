@@ -85,3 +85,18 @@ test "each call takes the first and last edges, and refuses the numbers beside t
   expect panics((edit tiling) => { _ = tiling.neighbor(cell, edge) }) == is_refused
   expect panics((edit tiling) => { _ = tiling.panned(View { center: cell }, edge) }) == is_refused
 }
+
+fn draw_with(edit tiling: Tiling, zoom: F64, segments: Int) {
+  _ = tiling.outline(View { zoom, segments }, origin)
+}
+
+test "a zoom outside its limits is refused, as a view with no segments is" {
+  for zoom in [0.25, 1.0, 10.0] {
+    expect not panics((edit tiling) => draw_with(edit tiling, zoom, 8))
+  }
+
+  (low, high) = (0.25.nextafter(0.0), 10.0.nextafter(11.0))
+  bad_zooms = [0.24, 10.1, 0.0, -1.0, F64.nan(), F64.infinity(), low, high]
+  (zoom, segments) = each(bad_zooms.map(bad => (bad, 8)) + [(1.0, 0)])
+  expect panics((edit tiling) => draw_with(edit tiling, zoom, segments))
+}

@@ -27,6 +27,23 @@ pub fn Spot.within(self, limit: F64) -> Point {
   polar(limit * F64(@out) / 256.0, tau * F64(@around) / 240.0)
 }
 
+// A generated zoom. Both limits come up often.
+pub type Zoom = least | most | between(u8)
+
+pub fn Zoom.factor(self) -> F64 {
+  match self {
+    :least => 0.25
+    :most => 10.0
+    :between(step) => 0.25 * 40.0.pow(F64(step) / 256.0)
+  }
+}
+
+// Returns where a zoom moves a point, by the ticket's formula.
+pub fn magnified(point: Point, zoom: F64) -> Point {
+  if radius(point) >= 1.0 { return point }
+  polar(2.0 / pi * (zoom * (pi * radius(point) / 2.0).tan()).atan(), point.y.atan2(point.x))
+}
+
 // Shapes of each geometry, with odd and even numbers, and with short and long edges.
 pub const shapes: List<(Int, Int)> = [
   (3, 3),
