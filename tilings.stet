@@ -293,7 +293,7 @@ pub fn Tiling.cell_under(edit self, view: View, point: Point) -> Cell? {
 // then under the middle of the disk. If either point is off the board, the view stays as it is.
 pub fn Tiling.dragged(edit self, view: View, from: Point, to: Point) -> View {
   require @has(view.center)
-  claim @has(result.center) and result.segments == view.segments
+  claim @has(result.center) and result.segments == view.segments and result.zoom == view.zoom
   claim if not is_on_board(from) or not is_on_board(to) {
     identical(result, view) and identical(self, old self)
   }

@@ -169,7 +169,8 @@ pub fn dragged(edit grid: Grid, view: View, from: Point, to: Point) -> View {
 // the disk. It returns that cell and its frame.
 fn slide(edit grid: Grid, view: View, from: Point, to: Point) -> (Cell, Motion) {
   measures = Space(grid.shape)
-  var cell = view.center, frame = measures.slide(view.frame(measures), from, to)
+  (start, end) = (lens.unzoomed(from, view.zoom), lens.unzoomed(to, view.zoom))
+  var cell = view.center, frame = measures.slide(view.frame(measures), start, end)
   var seen = Set.of([cell])
   while measures.exit_toward_middle(frame) is some(edge) {
     entered = grid.cross(Side { cell, edge })

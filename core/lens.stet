@@ -12,6 +12,9 @@ pub fn zoomed(point: Point, zoom: F64) -> Point {
   if radius == 0.0 { point } else { scaled(point, zoomed_radius(radius, zoom) / radius) }
 }
 
+// Undoes `zoomed`.
+pub fn unzoomed(point: Point, zoom: F64) -> Point { zoomed(point, 1.0 / zoom) }
+
 fn zoomed_radius(radius: F64, zoom: F64) -> F64 {
   // A tangent would change sign for a point that's rounded to just beyond the rim.
   angle = radius * pi / 2.0

@@ -1,7 +1,7 @@
-import tilings { Outline, Point, Tiling, View, origin }
+import tilings { Cell, Outline, Point, Tiling, View, origin }
 import ./pictures { are_near, fit_together, points }
-import ./places { Zoom, at, gap, magnified, shapes }
-import ./walks { Drags, drag_about, wander }
+import ./places { Spot, Zoom, at, distance, gap, magnified, off_board, radius, shapes }
+import ./walks { Drag, Drags, drag_about, reach, wander }
 
 // The ticket's coordinates are rounded to six places.
 fn shows(edit tiling: Tiling, view: View, address: [Int], x: F64, y: F64) -> Bool {
@@ -9,12 +9,34 @@ fn shows(edit tiling: Tiling, view: View, address: [Int], x: F64, y: F64) -> Boo
   gap(tiling.outline(view, cell).middle, at(x, y)) < 1e-6
 }
 
+fn clicked(edit tiling: Tiling, view: View, x: F64, y: F64) -> List<Int>? {
+  cell = try tiling.cell_under(view, at(x, y))
+  tiling.address(cell)
+}
+
 test "closer among heptagons" {
   var tiling = Tiling(7, 3)
   view = View { zoom: 2.0 }
   expect shows(edit tiling, view, [], 0.0, 0.0) and shows(edit tiling, view, [0], 0.702402, 0.0)
   expect gap(tiling.outline(view, origin).edges[0][4], at(0.462364, 0.0)) < 1e-6
+  expect clicked(edit tiling, view, 0.46, 0.0) == []
+  expect clicked(edit tiling, view, 0.47, 0.0) == [0]
   expect shows(edit tiling, View { zoom: 0.5 }, [0], 0.292750, 0.0)
+}
+
+test "a zoomed drag among heptagons, and then a new zoom or a pan" {
+  var tiling = Tiling(7, 3)
+  start = View { zoom: 2.0 }
+  view = tiling.dragged(start, at(0.5, 0.2), at(-0.3, 0.4))
+  expect tiling.address(view.center) == [0] and view.zoom == 2.0
+  expect shows(edit tiling, view, [], -0.647679, 0.285498)
+  expect clicked(edit tiling, start, 0.5, 0.2) == [0]
+  expect clicked(edit tiling, view, -0.3, 0.4) == [0]
+  expect shows(edit tiling, View { ..view, zoom: 1.0 }, [], -0.460942, 0.203184)
+
+  panned = tiling.panned(view, 3)
+  expect tiling.address(panned.center) == [0, 3] and panned.zoom == 2.0
+  expect shows(edit tiling, panned, [], -0.747021, 0.487200)
 }
 
 test "standing back from squares" {
@@ -22,12 +44,31 @@ test "standing back from squares" {
   view = View { zoom: 0.25 }
   expect shows(edit tiling, view, [0, 2, 2, 2], 0.255442, 0.0)
   expect shows(edit tiling, View {}, [0], 0.255442, 0.0)
+  expect clicked(edit tiling, view, 0.25, 0.0) == [0, 2, 2, 2]
 }
 
 test "standing back from a cube" {
   var cube = Tiling(4, 3)
   view = View { zoom: 0.5 }
   expect shows(edit cube, view, [0], 0.295167, 0.0) and shows(edit cube, view, [0, 2], 1.0, 0.0)
+  expect clicked(edit cube, view, 0.6, 0.0) == [0, 2]
+  expect clicked(edit cube, View {}, 0.6, 0.0) == [0]
+}
+
+test "the board ends at 0.995 in the zoomed picture" {
+  var tiling = Tiling(each(4, 6, 7), 3)
+  view = View { zoom: each(0.5, 2.0, 10.0) }
+  for point in off_board {
+    expect tiling.cell_under(view, point) is none
+    expect tiling.dragged(view, point, at(0.1, 0.0)) == view
+    expect tiling.dragged(view, at(0.1, 0.0), point) == view
+  }
+
+  expect tiling.size() == 1
+  for point in [at(0.994, 0.0), at(0.995, 0.0)] {
+    expect tiling.cell_under(view, point) is not none
+    expect tiling.dragged(view, point, at(0.0, 0.0)).center == tiling.cell_under(view, point)
+  }
 }
 
 fn has_moved(plain: Outline, zoomed: Outline, zoom: F64) -> Bool {
@@ -55,4 +96,57 @@ test "a speck that's within rounding of the rim stays where it is" (pick: Zoom, 
   view = View { rotation: F64(degrees).to_radians() }
   zoomed = tiling.outline(View { ..view, zoom: pick.factor() }, far)
   expect are_near(points(zoomed), points(tiling.outline(view, far)))
+}
+
+test "a click on a place gives the same cell at any zoom" (drags: Drags, spot: Spot, pick: Zoom) {
+  (sides, meeting) = each(shapes)
+  var tiling = Tiling(sides, meeting)
+  plain = drag_about(edit tiling, View { rotation: 1.0, segments: 1 }, drags)
+  zoom = pick.factor()
+  point = spot.within(reach(tiling, zoom))
+  cell = try tiling.cell_under(View { ..plain, zoom }, point)
+
+  // On an edge, two middles are equally near, and either cell will do.
+  away = distances(edit tiling, plain, cell, magnified(point, 1.0 / zoom))
+  expect away.all(other => away[0] <= other + 1e-7)
+}
+
+// Returns the true distances from the place that's drawn at a point to the middles of a cell and of
+// its neighbors. No other place has the same ones.
+fn distances(edit tiling: Tiling, view: View, cell: Cell, point: Point) -> List<F64> {
+  undo = 1.0 / view.zoom
+  ([cell] + tiling.neighbors(cell)).map(other => {
+    middle = tiling.outline(view, other).middle
+    distance(tiling.geometry(), magnified(point, undo), magnified(middle, undo))
+  })
+}
+
+test "at any zoom, a drag leaves its place under the pointer" (
+  drags: Drags,
+  last: Drag,
+  pick: Zoom,
+) {
+  (sides, meeting) = each(shapes)
+  var tiling = Tiling(sides, meeting)
+  zoom = pick.factor()
+  (from, to) = (last.from.within(reach(tiling, zoom)), last.to.within(reach(tiling, zoom)))
+  before = drag_about(edit tiling, View { rotation: 1.0, segments: 1, zoom }, drags)
+  after = tiling.dragged(before, from, to)
+  expect after.zoom == zoom
+
+  held = try tiling.cell_under(before, from)
+  were = distances(edit tiling, before, held, from)
+  for i, now in distances(edit tiling, after, held, to) { expect now.is_near(were[i], 1e-7) }
+}
+
+test "at any zoom, dragging back restores every point of the picture" (drag: Drag, pick: Zoom) {
+  (sides, meeting) = each(shapes + [(3, 100)])
+  var tiling = Tiling(sides, meeting)
+  zoom = pick.factor()
+  (from, to) = (drag.from.within(reach(tiling, zoom)), drag.to.within(reach(tiling, zoom)))
+  view = View { rotation: 1.0, zoom }
+  back = tiling.dragged(tiling.dragged(view, from, to), to, from)
+  depth = if tiling.geometry() == :spherical { 9 } else { 1 }
+  (before, after) = (tiling.outlines(view, depth), tiling.outlines(back, depth))
+  expect are_near(before.flat_map(points), after.flat_map(points))
 }
