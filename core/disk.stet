@@ -75,12 +75,13 @@ pub fn outlines_within(edit grid: Grid, view: View, radius: F64) -> List<Outline
   if not (0.0 <= radius < 1.0) { fail InvalidRadius { radius } }
 
   pen = Pen(grid, view)
-  found = frames_within(edit grid, pen.space, view, radius)
+  found = frames_within(edit grid, pen.space, view, lens.unzoomed_radius(radius, view.zoom))
   List.filled_by(found.size, i => pen.draw(found[i].0, found[i].1))
 }
 
 // The straight line from the middle to any place within the radius crosses only edges that are
-// within it too. So a search across those edges finds every cell, and reaches no others.
+// within it too. So a search across those edges finds every cell, and reaches no others. The radius
+// is measured with a zoom of 1.
 fn frames_within(
   edit grid: Grid,
   measures: Space,

@@ -15,6 +15,10 @@ pub fn zoomed(point: Point, zoom: F64) -> Point {
 // Undoes `zoomed`.
 pub fn unzoomed(point: Point, zoom: F64) -> Point { zoomed(point, 1.0 / zoom) }
 
+pub fn unzoomed_radius(radius: F64, zoom: F64) -> F64 {
+  if zoom == 1.0 { radius } else { zoomed_radius(radius, 1.0 / zoom) }
+}
+
 fn zoomed_radius(radius: F64, zoom: F64) -> F64 {
   // A tangent would change sign for a point that's rounded to just beyond the rim.
   angle = radius * pi / 2.0

@@ -1,4 +1,4 @@
-import tilings { Cell, Outline, Point, Tiling, View, origin }
+import tilings { Cell, InvalidRadius, Outline, Point, Tiling, View, origin }
 import ./pictures { are_near, fit_together, points }
 import ./places { Spot, Zoom, at, distance, gap, magnified, off_board, radius, shapes }
 import ./walks { Drag, Drags, drag_about, reach, wander }
@@ -24,6 +24,14 @@ test "closer among heptagons" {
   expect shows(edit tiling, View { zoom: 0.5 }, [0], 0.292750, 0.0)
 }
 
+test "zoomed fills of heptagons" {
+  var tiling = Tiling(7, 3)
+  (zoom, count) = each((0.25, 435), (0.5, 204), (1.0, 85), (2.0, 43))
+  fill = tiling.outlines_within(View { zoom }, 0.9)
+  expect fill.size == count and fill[0].cell == origin
+  expect tiling.outlines_within(View { zoom }, 1.0) fails InvalidRadius { .. }
+}
+
 test "a zoomed drag among heptagons, and then a new zoom or a pan" {
   var tiling = Tiling(7, 3)
   start = View { zoom: 2.0 }
@@ -45,6 +53,7 @@ test "standing back from squares" {
   expect shows(edit tiling, view, [0, 2, 2, 2], 0.255442, 0.0)
   expect shows(edit tiling, View {}, [0], 0.255442, 0.0)
   expect clicked(edit tiling, view, 0.25, 0.0) == [0, 2, 2, 2]
+  expect tiling.outlines_within(view, 0.5).size == 313
 }
 
 test "standing back from a cube" {
@@ -53,6 +62,7 @@ test "standing back from a cube" {
   expect shows(edit cube, view, [0], 0.295167, 0.0) and shows(edit cube, view, [0, 2], 1.0, 0.0)
   expect clicked(edit cube, view, 0.6, 0.0) == [0, 2]
   expect clicked(edit cube, View {}, 0.6, 0.0) == [0]
+  expect cube.outlines_within(view, 0.6).size == 6 and cube.outlines_within(View {}, 0.6).size == 5
 }
 
 test "the board ends at 0.995 in the zoomed picture" {
@@ -149,4 +159,23 @@ test "at any zoom, dragging back restores every point of the picture" (drag: Dra
   depth = if tiling.geometry() == :spherical { 9 } else { 1 }
   (before, after) = (tiling.outlines(view, depth), tiling.outlines(back, depth))
   expect are_near(before.flat_map(points), after.flat_map(points))
+}
+
+test "a zoomed fill is a plain fill seen through the lens" (drags: Drags, size: u8, pick: Zoom) {
+  (sides, meeting) = each(shapes)
+  var tiling = Tiling(sides, meeting)
+  plain = drag_about(edit tiling, View { rotation: 1.0, segments: 1 }, drags)
+  (limit, zoom) = (0.8 * F64(size) / 255.0, pick.factor())
+  before = tiling.outlines_within(plain, limit)
+  after = tiling.outlines_within(View { ..plain, zoom }, magnified(at(limit, 0.0), zoom).x)
+  expect before.size == after.size
+  for i, outline in before { expect has_moved(outline, after[i], zoom) }
+}
+
+test "a zoomed fill has the cells that just touch it, and takes any radius from 0 to under 1" {
+  var cube = Tiling(4, 3)
+  view = View { rotation: each(0.0, 1.0, 2.0), zoom: each(0.25, 0.7, 3.0, 10.0) }
+  touching = magnified(at(0.25, 0.0), view.zoom).x
+  limits = [0.0, touching - 1e-9, touching, 1.0.nextafter(0.0)]
+  expect limits.map(limit => cube.outlines_within(view, limit).size) == [1, 1, 5, 6]
 }
