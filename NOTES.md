@@ -34,7 +34,9 @@ None.
 - On a sphere, the cell that holds the far point has two borders, its edges and the rim. If the far
   point is its middle, its `middle` is (1, 0). If it's a corner, each cell there borders part of the
   rim. An edge that passes through or near it runs along the rim, however few the segments.
-- Only a dragged view gives an edge more points than its segments call for.
+- Only a dragged or zoomed view gives an edge more points than its segments call for. A zoom keeps
+  the points that an edge has, and adds one only where a line would stray from the true edge by more
+  than 0.019, or less with more segments. With under 8 segments, it adds none.
 - A view that's dragged to within 1e-10 of its center's middle counts as not dragged.
 - A click goes by the true edges, whatever the segments. Within rounding of an edge or a corner, it
   gives any cell that touches it.

@@ -1,10 +1,11 @@
-// Adds points to the edges of a dragged view, where straight lines would stray from the true
-// curves.
+// Adds points to the edges of a dragged or zoomed view, where straight lines would stray from the
+// true curves.
 //
 // All the points here are on the disk. Two points of an edge decide where it runs between them, so
 // the cells on both sides of it add the same ones.
 
 import math { pi, tau }
+import ./lens
 import ./shape { Geometry }
 import ./space { Point, angle_of, conjugate, length, product, scaled, sum, sweep, unit }
 
@@ -58,6 +59,56 @@ fn missing_point(geometry: Geometry, a: Point, b: Point, segments: Int) -> Point
       if may_bend and 2.0 * height(a, b, between) > allowed { between } else { none }
     }
   }
+}
+
+// Adds points to an edge that's been through a zoom's lens, which stretches and bends it. The
+// points that it has are kept.
+pub fn refined_for_zoom(
+  geometry: Geometry,
+  points: [Point],
+  segments: Int,
+  zoom: F64,
+) -> List<Point> {
+  tracer = Tracer { geometry, zoom, allowed: slack(segments) }
+  var line: List<Point> = [points[0]]
+  for i in 1..points.size { tracer.draw_to(edit line, points[i - 1], points[i]) }
+  line
+}
+
+// Follows true edges across a zoomed picture.
+type Tracer { geometry: Geometry, zoom: F64, allowed: F64 }
+
+// allow(may-not-terminate): each level halves the part of the edge that a line covers
+fn Tracer.draw_to(self, edit line: List<Point>, from: Point, to: Point) {
+  if @strays((from, to), from, to, 5) {
+    between = @between(from, to)
+    @draw_to(edit line, from, between)
+    @draw_to(edit line, between, to)
+  } else {
+    line.push(to)
+  }
+}
+
+// Whether the curve from a to b gets too far from a straight line. A lens can make it lopsided or
+// bend it both ways, so its halfway point isn't enough to go by.
+fn Tracer.strays(self, straight: (Point, Point), a: Point, b: Point, halvings: Size) -> Bool {
+  if halvings == 0 or length(difference(b, a)) <= @allowed { return false }
+
+  between = @between(a, b)
+  height(straight.0, straight.1, between) > @allowed
+    or @strays(straight, a, between, halvings - 1)
+    or @strays(straight, between, b, halvings - 1)
+}
+
+fn Tracer.between(self, from: Point, to: Point) -> Point {
+  (a, b) = (lens.unzoomed(from, @zoom), lens.unzoomed(to, @zoom))
+  place = match @geometry {
+    :flat => scaled(sum(a, b), 0.5)
+    :hyperbolic => top_of_arc(a, b)
+    :spherical => halfway_around(a, b)
+  }
+
+  lens.zoomed(place, @zoom)
 }
 
 fn difference(a: Point, b: Point) -> Point { sum(a, scaled(b, -1.0)) }

@@ -17,8 +17,8 @@ pub data View {
   // Turns the picture about the middle of the disk, in radians. With no offset, it's the direction
   // of the middle of the center's edge 0.
   rotation: F64 = 0.0,
-  // Edges are curved, so each is drawn as this many straight lines. A dragged view adds more where
-  // it needs them.
+  // Edges are curved, so each is drawn as this many straight lines. A dragged or zoomed view adds
+  // more where it needs them.
   segments: Int = default_segments,
   // The place in the center that's under the middle of the disk. A drag sets it, in stereographic
   // coordinates with the center's middle at 0 and its edge 0 to the right.
@@ -244,9 +244,13 @@ fn Pen.whole_rim(self, border: [Point]) -> List<Point> {
   rim(angle_of(border[0]), tau, border.size)
 }
 
+// A view with few segments keeps its plain polygons.
 fn Pen.zoom_edge(self, take points: List<Point>) -> List<Point> {
   if @zoom == 1.0 { return points }
-  points.map(point => lens.zoomed(point, @zoom))
+
+  moved = points.map(point => lens.zoomed(point, @zoom))
+  if @segments < default_segments { return moved }
+  curves.refined_for_zoom(@space.geometry, moved, @segments, @zoom)
 }
 
 // Returns an edge as it's drawn with a zoom of 1.

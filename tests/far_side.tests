@@ -113,5 +113,18 @@ test "a sphere is whole after any drags" (drags: Drags, last: Drag) {
 test "a finely drawn sphere fits together with its far point near a corner or an edge" {
   var sphere = Tiling(3, each(3, 5))
   view = aimed(edit sphere, 5000, each(0, 3), polar(each(1e-9, 1e-5, 1e-3), 2.5))
+  expect fit_together(edit sphere, sphere.outlines(View { ..view, zoom: each(1.0, 0.25, 10.0) }, 9))
+}
+
+test "a zoomed sphere fits together with its far point at or near a middle, a corner or an edge" {
+  (sides, meeting) = each(spheres)
+  var sphere = Tiling(sides, meeting)
+  miss = polar(each(0.0, 1e-9, 9e-6, 1e-5, 1e-3, 0.03), 2.5)
+  view = View {
+    ..aimed(edit sphere, each(1, 8, 100), each(-1, 0, 3, 4), miss),
+    zoom: each(0.25, 10.0),
+  }
+
   expect fit_together(edit sphere, sphere.outlines(view, 9))
+  if view.segments == 8 { expect_clicks_are_seen(edit sphere, view, 0.98) }
 }

@@ -74,7 +74,7 @@ test "each point of a dragged edge is as far from one cell's middle as the other
 test "extreme numbers can be dragged, clicked and filled" {
   (sides, meeting) = each((3, Int.max_value()), (3, 1_000_000), (1000, 3), (100, Int.max_value()))
   var tiling = Tiling(sides, meeting)
-  var view = View { rotation: each(0.0, F64.max_value()) }
+  var view = View { rotation: each(0.0, F64.max_value()), zoom: each(1.0, 0.25, 10.0) }
   for step in 0..20 {
     (from, to) = (polar(0.9, F64(step)), polar(0.5, 2.0 * F64(step)))
     held = tiling.cell_under(view, from)

@@ -89,7 +89,7 @@ fn has_moved(plain: Outline, zoomed: Outline, zoom: F64) -> Bool {
 test "each point of an outline moves with its place" (drags: Drags, pick: Zoom) {
   (sides, meeting) = each(shapes)
   var tiling = Tiling(sides, meeting)
-  plain = drag_about(edit tiling, View { rotation: 1.0, segments: each(1, 8) }, drags)
+  plain = drag_about(edit tiling, View { rotation: 1.0, segments: each(1, 7) }, drags)
   view = View { ..plain, zoom: pick.factor() }
   depth = if tiling.geometry() == :spherical { 9 } else { 1 }
   (before, after) = (tiling.outlines(plain, depth), tiling.outlines(view, depth))
