@@ -30,13 +30,15 @@ None.
 - Past the far side of a sphere, `ring` is empty, and `rings` and `outlines` stop early.
 - No cell is grown before the cells between it and the origin, but a step needn't grow a whole ring.
 - A view draws as few segments as it's asked for. With one, three cells of an icosahedron come out
-  inside out, under the far cell. With up to three, a `middle` can lie outside its border.
+  inside out, under the far cell. With up to three, a `middle` can lie outside its border. Zoomed
+  in with under 8, the thin cells near the rim can overlap.
 - On a sphere, the cell that holds the far point has two borders, its edges and the rim. If the far
   point is its middle, its `middle` is (1, 0). If it's a corner, each cell there borders part of the
   rim. An edge that passes through or near it runs along the rim, however few the segments.
 - Only a dragged or zoomed view gives an edge more points than its segments call for. A zoom keeps
   the points that an edge has, and adds one only where a line would stray from the true edge by more
   than 0.019, or less with more segments. With under 8 segments, it adds none.
+- Where a zoom would push a far cell's edges across the lines of its rim, the rim gets more points.
 - A view that's dragged to within 1e-10 of its center's middle counts as not dragged.
 - A click goes by the true edges, whatever the segments. Within rounding of an edge or a corner, it
   gives any cell that touches it.

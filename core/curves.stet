@@ -178,6 +178,16 @@ pub fn rim_beyond(border: [Point], segments: Int) -> List<Point> {
   points
 }
 
+// Whether a border is inside a rim that's drawn as `count` equal lines, starting beyond its first
+// point.
+pub fn fits_in_rim(border: [Point], count: Int) -> Bool {
+  step = tau / F64(count)
+  border.all(point => {
+    from_line_middle = sweep(border[0], point).floor_mod(step) - step / 2.0
+    length(point) * from_line_middle.cos() < (step / 2.0).cos()
+  })
+}
+
 // Returns points along the rim, counterclockwise, and leaves out the one where the turn ends.
 pub fn rim(from: F64, turn: F64, count: Int) -> List<Point> {
   List.filled_by(count, i => unit(from + turn * F64(i) / F64(count)))

@@ -238,10 +238,14 @@ fn Pen.draw(self, cell: Cell, frame: Motion) -> Outline {
 }
 
 // The rim is drawn as straight lines too, and they mustn't cut across the far cell's edges. If that
-// cell is centered on the far point, it's enough to start beyond a corner.
+// cell is centered on the far point, it's enough to start beyond a corner, until a zoom pushes its
+// edges outward.
 fn Pen.whole_rim(self, border: [Point]) -> List<Point> {
   if @is_dragged { return curves.rim_beyond(border, @segments) }
-  rim(angle_of(border[0]), tau, border.size)
+
+  var count = border.size
+  while @zoom > 1.0 and not curves.fits_in_rim(border, count) { count *= 2 }
+  rim(angle_of(border[0]), tau, count)
 }
 
 // A view with few segments keeps its plain polygons.

@@ -4,7 +4,7 @@ import tilings { Point, Tiling, View, origin }
 import ./pictures {
   any_cross, expect_clicks_are_seen, fit_together, is_only_in, leftness, lines, winding,
 }
-import ./places { at, polar, radius }
+import ./places { at, gap, polar, radius }
 import ./walks { Drag, Drags, drag_about }
 
 const middle = at(0.0, 0.0)
@@ -127,4 +127,18 @@ test "a zoomed sphere fits together with its far point at or near a middle, a co
 
   expect fit_together(edit sphere, sphere.outlines(view, 9))
   if view.segments == 8 { expect_clicks_are_seen(edit sphere, view, 0.98) }
+}
+
+test "a far cell's rim keeps its points and goes around its edges, however near a zoom takes them" {
+  (sides, meeting) = each(spheres[1..])
+  var sphere = Tiling(sides, meeting)
+  plain = View { rotation: each(0.0, 0.5), segments: each(1..=9) }
+  far = try sphere.outlines(View { ..plain, zoom: each(0.25, 2.0, 5.0, 10.0) }, 9).last()
+  for (a, b) in lines(far.borders[1]) {
+    expect far.borders[0].all(point => leftness(a, b, point) > 0.0)
+  }
+
+  rim = sphere.outline(plain, far.cell).borders[1]
+  expect rim.all(was => far.borders[1].any(point => gap(point, was) < 1e-9))
+  if plain.segments >= 8 { expect far.borders[1].size == rim.size }
 }
