@@ -1,6 +1,6 @@
 import tilings { Cell, InvalidRadius, Outline, Point, Tiling, View, origin }
 import ./pictures { are_near, fit_together, points }
-import ./places { Spot, Zoom, at, distance, gap, magnified, off_board, radius, shapes }
+import ./places { Spot, Zoom, at, distance, gap, magnified, off_board, polar, radius, shapes }
 import ./walks { Drag, Drags, drag_about, reach, wander }
 
 // The ticket's coordinates are rounded to six places.
@@ -149,16 +149,37 @@ test "at any zoom, a drag leaves its place under the pointer" (
   for i, now in distances(edit tiling, after, held, to) { expect now.is_near(were[i], 1e-7) }
 }
 
-test "at any zoom, dragging back restores every point of the picture" (drag: Drag, pick: Zoom) {
-  (sides, meeting) = each(shapes + [(3, 100)])
-  var tiling = Tiling(sides, meeting)
-  zoom = pick.factor()
-  (from, to) = (drag.from.within(reach(tiling, zoom)), drag.to.within(reach(tiling, zoom)))
+fn expect_drag_is_undone(edit tiling: Tiling, zoom: F64, from: Point, to: Point) {
   view = View { rotation: 1.0, zoom }
   back = tiling.dragged(tiling.dragged(view, from, to), to, from)
   depth = if tiling.geometry() == :spherical { 9 } else { 1 }
-  (before, after) = (tiling.outlines(view, depth), tiling.outlines(back, depth))
-  expect are_near(before.flat_map(points), after.flat_map(points))
+  before = tiling.outlines(view, depth).flat_map(points)
+  after = tiling.outlines(back, depth).flat_map(points)
+  expect before.size == after.size
+
+  // The further a drag goes, the more it magnifies the rounding of the view that it returns.
+  is_long = [from, to].any(point => radius(magnified(point, 1.0 / zoom)) > 0.95)
+  rounding = if is_long and tiling.geometry() != :spherical { 1e-6 } else { 1e-9 }
+  for i, point in before { expect gap(point, after[i]) < rounding }
+}
+
+test "at any zoom, dragging back restores every point of the picture" (drag: Drag, pick: Zoom) {
+  (sides, meeting) = each(shapes + [(3, 100)])
+  var tiling = Tiling(sides, meeting)
+  limit = reach(tiling, pick.factor())
+  expect_drag_is_undone(edit tiling, pick.factor(), drag.from.within(limit), drag.to.within(limit))
+}
+
+test "a drag from rim to rim keeps hold of its cell and can be undone, at both limits of the zoom" {
+  (sides, meeting) = each((4, 3), (3, 5), (7, 3), (8, 8), (20, 3), (3, 100))
+  var tiling = Tiling(sides, meeting)
+  view = View { zoom: each(0.25, 10.0) }
+  for step in 2..22 {
+    (from, to) = (polar(0.9949, F64(step)), polar(0.9949, F64(step) + 3.0))
+    held = tiling.cell_under(view, from)
+    expect tiling.cell_under(tiling.dragged(view, from, to), to) == held
+    expect_drag_is_undone(edit tiling, view.zoom, from, to)
+  }
 }
 
 test "a zoomed fill is a plain fill seen through the lens" (drags: Drags, size: u8, pick: Zoom) {
