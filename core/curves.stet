@@ -71,6 +71,7 @@ pub fn refined_for_zoom(
 ) -> List<Point> {
   tracer = Tracer { geometry, zoom, allowed: slack(segments) }
   var line: List<Point> = [points[0]]
+  line.reserve(points.size - 1)
   for i in 1..points.size { tracer.draw_to(edit line, points[i - 1], points[i]) }
   line
 }

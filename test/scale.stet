@@ -94,6 +94,31 @@ fn reaches_rim_of_squares() -> Bool {
     and 70_000 < tiling.outlines_within(View {}, 0.99).size < 72_000
 }
 
+// Standing back brings four times the distance within reach, and so sixteen times the cells.
+fn stands_back_from_squares() -> Bool {
+  var tiling = Tiling(4, 4)
+  (corner, opposite) = (Point { x: 0.7035, y: 0.7035 }, Point { x: -0.7035, y: -0.7035 })
+  start = View { zoom: 0.25 }
+  clicked = tiling.cell_under(start, corner)
+  view = tiling.dragged(start, corner, opposite)
+  tiling.cell_under(view, opposite) == clicked
+    and 2_700_000 < tiling.size() < 2_900_000
+    and 11_000 < tiling.outlines_within(start, 0.9).size < 12_000
+}
+
+fn zooms_on_the_way() -> Bool {
+  var tiling = Tiling(7, 3), view = View {}, rng = random.new(1)
+  (from, to) = (Point { x: 0.5, y: 0.2 }, Point { x: -0.3, y: -0.1 })
+  for _ in 0..100_000 {
+    view = View { ..view, zoom: 0.25 * 40.0.pow(rng.float()) }
+    held = tiling.cell_under(view, from)
+    view = tiling.dragged(view, from, to)
+    if tiling.cell_under(view, to) != held { return false }
+  }
+
+  tiling.distance(origin, view.center) > 50_000
+}
+
 fn main() -> u8 {
   results = [
     run("13 rings of heptagons", grows_heptagons),
@@ -107,6 +132,8 @@ fn main() -> u8 {
     run("100,000 drags, fills and clicks among pentagons", () => plays_on_the_way(5, 4)),
     run("a fill of heptagons out to 0.9999", fills_heptagons),
     run("a click, a drag and a fill at the rim of the squares", reaches_rim_of_squares),
+    run("the rim of the squares with a zoom of 0.25", stands_back_from_squares),
+    run("100,000 zooms, drags and clicks among heptagons", zooms_on_the_way),
   ]
 
   if results.has(false) { 1 } else { 0 }
