@@ -93,6 +93,8 @@ fn Tracer.draw_to(self, edit line: List<Point>, from: Point, to: Point) {
 // Whether the curve from a to b gets too far from a straight line. A lens can make it lopsided or
 // bend it both ways, so its halfway point isn't enough to go by.
 fn Tracer.strays(self, straight: (Point, Point), a: Point, b: Point, halvings: Size) -> Bool {
+  decreases halvings
+
   if halvings == 0 or length(difference(b, a)) <= @allowed { return false }
 
   between = @between(a, b)

@@ -6,6 +6,8 @@ import ./space { Point, length, scaled }
 
 // Returns where a zoom draws the place that's at a point with a zoom of 1.
 pub fn zoomed(point: Point, zoom: F64) -> Point {
+  claim if zoom == 1.0 { identical(result, point) }
+
   if zoom == 1.0 { return point }
 
   radius = length(point)
@@ -13,9 +15,15 @@ pub fn zoomed(point: Point, zoom: F64) -> Point {
 }
 
 // Undoes `zoomed`.
-pub fn unzoomed(point: Point, zoom: F64) -> Point { zoomed(point, 1.0 / zoom) }
+pub fn unzoomed(point: Point, zoom: F64) -> Point {
+  claim if zoom == 1.0 { identical(result, point) }
+
+  zoomed(point, 1.0 / zoom)
+}
 
 pub fn unzoomed_radius(radius: F64, zoom: F64) -> F64 {
+  claim if zoom == 1.0 { identical(result, radius) }
+
   if zoom == 1.0 { radius } else { zoomed_radius(radius, 1.0 / zoom) }
 }
 
