@@ -3,8 +3,8 @@
 A Stet package that grows regular tilings of the sphere, the plane and the hyperbolic plane. You say
 how many sides a cell has and how many cells meet at a corner, and attach any data to the cells. It
 gives you neighbors, rings, shortest routes, and outlines on a disk around any cell, which a player can
-drag and click on. Cells are glued by counting around corners, so they keep their exact identity
-however far you go.
+drag, zoom and click on. Cells are glued by counting around corners, so they keep their exact
+identity however far you go.
 
 Add it to your project with `stet add DIR local/tilings`, where DIR is this folder.
 
@@ -58,6 +58,32 @@ A point that's more than 0.995 from the middle, or isn't finite, is off the boar
 gives none, and a drag from or to there returns the same view. In curved space, dragging around a
 loop turns the picture.
 
+## Zooming
+A view's `zoom` is 1 unless you say. You can change it on any view, and the same place stays under
+the middle of the disk. Drags and pans keep it.
+
+```stet
+import local/tilings { Point, Tiling, View }
+
+fn main() {
+  var board = Tiling(7, 3), view = View {}
+
+  // The player turns the wheel. A zoom that isn't from 0.25 to 10 panics, so stop at the limits.
+  view = View { ..view, zoom: (view.zoom * 2.0).clamp(0.25, 10.0) }
+
+  // The origin now reaches out to 0.46, and 43 cells fill what took 85.
+  if board.cell_under(view, Point { x: 0.46, y: 0.0 }) is some(cell) {
+    Console.print("clicked {board.address(cell)}")
+  }
+
+  Console.print("draw {board.outlines_within(view, 0.9).size} cells")
+}
+```
+
+A zoom of z works like a lens. What was drawn at radius r is drawn in the same direction at
+(2/π) · arctan(z · tan(πr/2)), so the very middle looks z times as large and the rim stays where it
+is. The pointer, a fill's radius and the board's limit of 0.995 are measured in the zoomed picture.
+
 ## Calls
 A `Side` is a cell and one of its edges, which are numbered counterclockwise from 0. Reaching a cell
 may grow it, so most calls need a tiling that you can edit.
@@ -92,6 +118,10 @@ dragged view, an edge gets more points where it needs them, so don't count on `s
 under 8 segments, that only happens on the far half of a sphere. An edge that passes through or near
 the far point runs along the rim, and two that run side by side there can overlap by a sliver.
 
+A zoom moves each point of an outline with its place. With 8 segments or more, it also adds points
+where a line would stray from its edge, so that clicks still agree with the picture. Zooming in makes
+the cells near the rim thin, and there too they can overlap by a sliver, or by more with under 8.
+
 ## Cost
 Each cell takes 32 bytes and 8 more for each side, and is never freed. Only memory limits the sizes
 that you can ask for. A million cells take about a third of a second to grow.
@@ -109,8 +139,8 @@ such as 85 heptagons at 0.9 and 1,079 at 0.99. Getting past a corner grows the c
 with millions at a corner, a click or a drag near one is slow, and with billions it can fill memory.
 
 **The plane is costly near the rim,** where the lens squeezes hundreds of cells into the last
-hundredth of the radius. These are the most cells that one call needs in a new tiling of squares.
-Triangles and hexagons are similar.
+hundredth of the radius. These are the most cells that one call needs in a new tiling of squares,
+with a zoom of 1. Triangles and hexagons are similar.
 
 | Radius | A click there | A drag from there to the opposite side | A fill |
 |-|-|-|-|
@@ -123,6 +153,19 @@ about 0.95. Drags add up, too, and a center that's n steps out can need its n²/
 the longest drags along a diagonal grow 25 million, or 1.6 GB, so you may want to ignore the pointer
 beyond the radius that you fill.
 
+**Zooming out multiplies those costs.** Each halving of the zoom reaches twice as far across the
+plane, and needs four times the cells. So a zoom of 0.25 needs sixteen times as many:
+
+| Radius | A click there | A drag from there to the opposite side | A fill |
+|-|-|-|-|
+| 0.9 | 1,900 | 7,300 | 11,000, in 50 ms |
+| 0.99 | 180,000 | 720,000 | 1.1 million, in 3 s |
+| 0.995 | 720,000, in 0.1 s | 2.9 million, in 0.4 s | 4.5 million, in 16 s and 6.5 GB |
+
+Just three of the longest drags then grow those 25 million cells. To keep a fill as cheap as one of
+0.95, fill to 0.9 with a zoom of 0.5, and to 0.8 with 0.25. A hyperbolic fill only about doubles at
+each halving.
+
 ## What's proved
 For every shape:
 - A tiling is refused just when a number is under 3. Otherwise it has the shape that you asked for
@@ -130,14 +173,16 @@ For every shape:
 - Crossing an edge and crossing back returns to the same cell, and an edge always leads to the same
   neighbor, whatever calls are made in between.
 - `neighbors` and `panned` go across the edges that they should, and `turned` stays in its cell and
-  counts around it. A pan keeps the view's segments and clears its offset.
+  counts around it. A pan keeps the view's segments and zoom, and clears its offset.
 - Each step of a route crosses the edge that it names, and the first starts where you asked.
 - `cell_at` crosses the edges that you give it, in turn. It returns none just when a number isn't an
   edge, and then it grows nothing.
 - A click gives a cell just when its point is on the board. Off the board, a drag returns the same
-  view, and neither call grows anything. A drag always keeps the view's segments.
+  view, and neither call grows anything. A drag always keeps the view's segments and zoom.
 - A fill fails just when its radius isn't at least 0 and under 1, and then it grows nothing.
   Otherwise the center is first, and no cell is listed twice.
+- With a zoom of 1, the lens returns each point and radius exactly as it was. Where it puts them at
+  other zooms is only tested.
 - A cell starts with no value, and a value stays on its cell until you change or remove it. Growth
   and changes to other cells leave it alone, and `occupied` lists just the cells that have one.
 
@@ -159,7 +204,8 @@ These panic if they fail:
   it's proved that none escapes the check.
 - No edge is glued twice, which the proofs about crossing back and about corners rely on.
 - A route ends where you asked.
-- A view's rotation is finite, it has at least one segment, and its offset is under 1.
+- A view's rotation is finite, it has at least one segment, its offset is under 1, and its zoom is
+  from 0.25 to 10.
 - The tiling has the cells and edges that you pass. It can't tell which tiling a cell came from.
 
 ## What's only tested
@@ -184,3 +230,5 @@ These panic if they fail:
   a sphere's far point on or near an edge or a corner.
 - A fill has just the cells that come within its radius, in an order that doesn't depend on what's
   been grown.
+- A zoom moves outlines, clicks and fills as its formula says. At any zoom, outlines still meet,
+  clicks still agree with the borders, and a drag leaves its place under the pointer.
