@@ -92,6 +92,7 @@ fn Tracer.draw_to(self, edit line: List<Point>, from: Point, to: Point) {
 
 // Whether the curve from a to b gets too far from a straight line. A lens can make it lopsided or
 // bend it both ways, so its halfway point isn't enough to go by.
+// allow(deep-input): `halvings` starts at 5
 fn Tracer.strays(self, straight: (Point, Point), a: Point, b: Point, halvings: Size) -> Bool {
   decreases halvings
 
