@@ -1,0 +1,37 @@
+# Reviews
+
+## 2027-01-07: the whole package, after zooming was added
+**No bug found.**
+
+I tried it from a separate program that imports the package:
+- Clicks against borders, in about 23,000 views of 23 shapes, from 3, 3 to 100, 100 and 4, 1000. They
+  were plain, dragged and zoomed, many with a corner, an edge or a sphere's far point at or near the
+  middle or the rim. The worst point that was painted wrongly was 0.019 from an edge, where the rule
+  allows 0.02. Neighbors' edges met to 2e-10.
+- Spheres with 1 to 100,000 segments, at any zoom. Only the gaps that NOTES.md names showed up.
+- 3,400 fills against finely drawn outlines of their cells and those cells' neighbors, and against
+  single outlines. No cell was missing or plainly extra.
+- 128,000 drags at changing zooms, many from rim to rim. None lost its cell, and the place stayed
+  within 4e-9 of the pointer. Dragging back was out by at most 2e-5, with 1,000 sides.
+- Rings, distances, routes and addresses against each other in 49 shapes, grown in two orders. Also
+  walks of 40,000 steps, and distances between cells restored from addresses of 100,000 edges.
+- README.md's three examples, some of its cell counts for the plane, and the demo with odd arguments.
+
+### For the owner to decide
+README.md warns of each of these, but they could still hurt a user.
+1. **Should the plane limit how far one drag can reach?** In 4, 4 with a zoom of 0.25, three drags
+   from (0.7035, 0.7035) to (-0.7035, -0.7035) grew 24,930,049 cells, in 4 s and 1.5 GB that's never
+   freed. A player can do that with three swipes, unless the game ignores the pointer near the rim.
+2. **Should a view be refused, or put right, when its offset is outside its center?** It can get there
+   without the user touching the offset, if a game changes shape and keeps its view. In 8, 8, drag
+   from (0.6, 0) to (0, 0), which leaves the origin as the center, and use that view in a new 7, 3. A
+   fill of 0.3 gives one cell where five are in reach, with no warning. It leaves out [0], which a
+   click at (0, 0) gives.
+3. **Should a huge number at a corner be limited?** Someone may use one to stand for infinity. With 3
+   sides and a billion at a corner, drag to (0, 0) from the point at radius 0.9 and 60 degrees, and
+   then click at (0.3, 0.1). After five such drags the click grows 1.4 million cells, and after six
+   it grows 12.8 million, in 4 s.
+
+I also saw the gaps that the owner has already accepted: another tiling's cell gets the wrong value,
+one segment paints much of a sphere wrongly, and a distance of 10,000 steps among squares
+takes 3 s and 1.5 GB.
