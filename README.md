@@ -172,29 +172,34 @@ For every shape:
   and keeps it, and `geometry` is the one that the angles at a corner call for.
 - Crossing an edge and crossing back returns to the same cell, and an edge always leads to the same
   neighbor, whatever calls are made in between.
-- `neighbors` and `panned` go across the edges that they should, and `turned` stays in its cell and
-  counts around it. A pan keeps the view's segments and zoom, and clears its offset.
+- `neighbors` lists the cell across each edge, in order. `turned` stays in its cell, and moves on by
+  the number of edges that you ask for.
+- A pan's new center is across the edge that you name. It keeps the view's segments and zoom, and
+  clears its offset.
 - Each step of a route crosses the edge that it names, and the first starts where you asked.
 - `cell_at` crosses the edges that you give it, in turn. It returns none just when a number isn't an
   edge, and then it grows nothing.
-- A click gives a cell just when its point is on the board. Off the board, a drag returns the same
+- A click gives some cell just when its point is on the board. Off the board, a drag returns the same
   view, and neither call grows anything. A drag always keeps the view's segments and zoom.
 - A fill fails just when its radius isn't at least 0 and under 1, and then it grows nothing.
   Otherwise the center is first, and no cell is listed twice.
-- With a zoom of 1, the lens returns each point and radius exactly as it was. Where it puts them at
-  other zooms is only tested.
+- With a zoom of 1, the zoom's formula changes no point and no radius, not even by rounding.
 - A cell starts with no value, and a value stays on its cell until you change or remove it. Growth
   and changes to other cells leave it alone, and `occupied` lists just the cells that have one.
 
 For the plane and every hyperbolic tiling, but not for the five spheres:
-- As many steps around a corner as there should be cells bring you back to the same side of the same
-  cell. So going around a corner the other way never grows a second copy of a place.
+- If you asked for n cells at a corner, n steps around any corner bring you back to where you
+  started, in either direction.
 - The tiling never closes: every cell has a neighbor whose address is one step longer.
-- No list of edges that leads to a cell is shorter than its address.
+- No list of edges that leads to a cell is shorter than its address. That the address itself leads
+  there is only tested.
 
-The laws about several calls are in proved.stet. The proofs cover calls that return, and are checked
-for particular types of value, such as Text. That no call panics or runs forever on valid input is
-only tested.
+Nothing else about the picture is proved. Where outlines are drawn at any zoom, which cell a click
+gives, where a drag goes and which other cells a fill has are only tested.
+
+The proofs cover calls that return, and are checked for particular types of value, such as Text. That
+no call panics or runs forever on valid input is only tested. The laws about several calls are in
+proved.stet.
 
 ## What's checked at run time
 These panic if they fail:
@@ -205,7 +210,8 @@ These panic if they fail:
 - No edge is glued twice, which the proofs about crossing back and about corners rely on.
 - A route ends where you asked.
 - A view's rotation is finite, it has at least one segment, its offset is under 1, and its zoom is
-  from 0.25 to 10.
+  from 0.25 to 10. Nothing checks that the offset is inside the center. If it isn't, as can happen
+  with a view from another shape, a fill can leave out cells.
 - The tiling has the cells and edges that you pass. It can't tell which tiling a cell came from.
 
 ## What's only tested
