@@ -35,3 +35,37 @@ README.md warns of each of these, but they could still hurt a user.
 I also saw the gaps that the owner has already accepted: another tiling's cell gets the wrong value,
 one segment paints much of a sphere wrongly, and a distance of 10,000 steps among squares
 takes 3 s and 1.5 GB.
+
+## 2027-01-07: a second review of the same code, where the first didn't look
+**No bug found.**
+
+Again I tried it from separate programs that import the package:
+- A release of a command and of a web page that use it. In the page's test, drags, fills and routes in
+  nine shapes gave the same answers as the native build.
+- A zoom of 1 against the commit before zooming, in 4,900 views of 49 shapes. Every number was the same.
+- 400,000 reads, changes, edits in place and removals of values against a plain map, with copies taken
+  along the way. Also values that are optional, unique, not a number or another tiling.
+- 30,000 pans of dragged, turned and zoomed views in 56 shapes, against the drag that should match. And
+  8,400 views that were saved by address and restored in a new tiling, which all drew the same fill.
+- 440,000 views from drags between round, tiny or exactly drawn points, with 1 to 16 segments. None
+  panicked, left the disk or had edges that didn't meet.
+- 960,000 clicks against borders, with up to a million cells at a corner or 1,000 sides. The worst point
+  that was painted wrongly was 0.018 from an edge, where the rule allows 0.02.
+- The lines of the default view in 1,300 shapes. With triangles that meet 80 or more at a corner, some
+  stray 0.021 to 0.033 from their edges, but too near the rim to break the rule about clicks.
+- Routes between cells up to 200 steps apart, after walks of 2,500 steps in the plane and 100,000 in
+  hyperbolic shapes, and restored only by address. The slowest took 15 ms.
+
+### For the owner to decide
+The three questions above still stand, and these are new.
+1. **Should README.md warn that a long run of drags can't be retraced?** In 7, 3, drag from (0.5, 0.2)
+   to (-0.3, 0.4) n times, and then from (-0.3, 0.4) to (0.5, 0.2) n times. With n = 10, the origin is
+   back in the middle to within 1e-7. With 18 the center is 2 steps from the origin, and with 30 it's
+   48 steps away, with no warning. 5, 4 is similar, and 4, 4 and 5, 3 came home after 50. I don't count
+   it as a bug, since I read "dragging straight back restores the picture" as being about one drag,
+   and a hyperbolic plane magnifies any rounding. But a game that undoes drags by reversing them would
+   lose its player, where one that keeps the earlier views wouldn't.
+2. **Should README.md say that drags get less precise in huge shapes?** It says that only memory limits
+   the sizes. In 100000, 100000, one of 1,200 random drags left a neighbor of the held cell under the
+   pointer, and so did one of 24,000 among triangles with the largest Int at a corner. None did in
+   10000, 10000 or in 3, 1000000.
