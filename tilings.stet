@@ -7,6 +7,7 @@ pub module
 
 import ./core/disk
 import ./core/grid { Grid }
+import ./core/lens
 import ./core/mesh
 import ./core/rings
 import ./core/routes
@@ -288,13 +289,19 @@ pub fn Tiling.cell_under(edit self, view: View, point: Point) -> Cell? {
   disk.cell_under(edit @grid, view, point)
 }
 
+// Whether a drag can start or end at a point.
+pub spec fn Tiling.is_in_reach(self, view: View, point: Point) -> Bool {
+  is_on_board(point)
+    and (@geometry() != :flat or lens.unzoomed_radius(space.length(point), view.zoom) <= 0.98)
+}
+
 // Returns the view in which the place that was drawn at `from` is drawn at `to`. The board slides
 // along the shortest line between them, without spinning, and the new center is the cell that's
 // then under the middle of the disk. If either point is off the board, the view stays as it is.
 pub fn Tiling.dragged(edit self, view: View, from: Point, to: Point) -> View {
   require @has(view.center)
   claim @has(result.center) and result.segments == view.segments and result.zoom == view.zoom
-  claim if not is_on_board(from) or not is_on_board(to) {
+  claim if not @is_in_reach(view, from) or not @is_in_reach(view, to) {
     identical(result, view) and identical(self, old self)
   }
 

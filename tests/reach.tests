@@ -1,7 +1,7 @@
 // The plane's cells are squeezed so thin near the rim that a drag has a shorter reach there.
 
 import tilings { Tiling, View, origin }
-import ./places { at, gap }
+import ./places { Spot, Zoom, at, gap, magnified, polar, radius }
 
 const middle = at(0.0, 0.0)
 const flat_shapes: List<(Int, Int)> = [(4, 4), (3, 6), (6, 3)]
@@ -46,4 +46,29 @@ test "a drag in curved space reaches the whole board" {
   var tiling = Tiling(each(7, 4), 3)
   view = tiling.dragged(View { zoom: 0.25 }, at(0.99, 0.0), middle)
   expect gap(tiling.outline(view, origin).middle, at(-0.99, 0.0)) < 1e-6
+}
+
+test "a drag near the plane's rim is cheap, and moves just when it's in reach" (
+  out: u8,
+  degrees: u16,
+  spot: Spot,
+  pick: Zoom,
+) {
+  (sides, meeting) = each(flat_shapes)
+  var tiling = Tiling(sides, meeting)
+  before = View { rotation: 1.0, offset: at(0.1, 0.0), zoom: pick.factor() }
+
+  // These places run from 0.96 to the rim, and step over 0.98, where either answer will do.
+  place = polar(0.96 + 0.04 * (F64(out) + 0.5) / 256.0, F64(degrees).to_radians())
+  (far, other) = (magnified(place, before.zoom), spot.within(0.995))
+  (from, to) = each((far, other), (other, far), (far, at(-far.x, -far.y)))
+  after = tiling.dragged(before, from, to)
+  expect tiling.size() < 12_000
+
+  longest = max(radius(from), radius(to))
+  if longest > 0.995 or magnified(at(longest, 0.0), 1.0 / before.zoom).x > 0.98 {
+    expect after == before and tiling.size() == 1
+  } else {
+    expect tiling.cell_under(after, to) == tiling.cell_under(before, from)
+  }
 }
