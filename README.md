@@ -58,6 +58,10 @@ A point that's more than 0.995 from the middle, or isn't finite, is off the boar
 gives none, and a drag from or to there returns the same view. In curved space, dragging around a
 loop turns the picture.
 
+In the plane, a drag has a shorter reach. If either point shows a place that a zoom of 1 would draw
+more than 0.98 from the middle, it returns the same view and grows nothing. That's about 0.92 with a
+zoom of 0.25, and 0.96 with 0.5. From a zoom of about 4, the 0.995 comes first.
+
 ## Zooming
 A view's `zoom` is 1 unless you say. You can change it on any view, and the same place stays under
 the middle of the disk. Drags and pans keep it.
@@ -145,13 +149,11 @@ with a zoom of 1. Triangles and hexagons are similar.
 | Radius | A click there | A drag from there to the opposite side | A fill |
 |-|-|-|-|
 | 0.9 | 144 | 484 | 753, in 2 ms |
-| 0.99 | 11,000 | 45,000 | 71,000, in 0.2 s |
-| 0.995 | 45,000, in 10 ms | 180,000, in 30 ms | 284,000, in 1 s |
+| 0.99 | 11,000 | Out of reach | 71,000, in 0.2 s |
+| 0.995 | 45,000, in 10 ms | Out of reach | 284,000, in 1 s |
 
 Each outline takes over a kilobyte, and a fill of 0.999 would have 7 million. So fill the plane to
-about 0.95. Drags add up, too, and a center that's n steps out can need its n²/4 cells. Twelve of
-the longest drags along a diagonal grow 25 million, or 1.6 GB, so you may want to ignore the pointer
-beyond the radius that you fill.
+about 0.95.
 
 **Zooming out multiplies those costs.** Each halving of the zoom reaches twice as far across the
 plane, and needs four times the cells. So a zoom of 0.25 needs sixteen times as many:
@@ -159,12 +161,17 @@ plane, and needs four times the cells. So a zoom of 0.25 needs sixteen times as 
 | Radius | A click there | A drag from there to the opposite side | A fill |
 |-|-|-|-|
 | 0.9 | 1,900 | 7,300 | 11,000, in 50 ms |
-| 0.99 | 180,000 | 720,000 | 1.1 million, in 3 s |
-| 0.995 | 720,000, in 0.1 s | 2.9 million, in 0.4 s | 4.5 million, in 16 s and 6.5 GB |
+| 0.99 | 180,000 | Out of reach | 1.1 million, in 3 s |
+| 0.995 | 720,000, in 0.1 s | Out of reach | 4.5 million, in 16 s and 6.5 GB |
 
-Just three of the longest drags then grow those 25 million cells. To keep a fill as cheap as one of
-0.95, fill to 0.9 with a zoom of 0.5, and to 0.8 with 0.25. A hyperbolic fill only about doubles at
-each halving.
+To keep a fill as cheap as one of 0.95, fill to 0.9 with a zoom of 0.5, and to 0.8 with 0.25. A
+hyperbolic fill only about doubles at each halving.
+
+**Drags in the plane add up.** At any zoom, the longest drag that's in reach grows under 12,000 cells
+in a new tiling. But a center that's n steps out can need its n²/4 cells, so twice as many drags in
+one direction cost four times as much. Along a diagonal of the squares, three of the longest grow
+100,000 cells, twelve grow 1.6 million, and 47 grow 25 million, or 1.6 GB. Twenty swipes from the
+middle off the disk grow 1.1 million, or 70 MB.
 
 ## What's proved
 For every shape:
@@ -181,6 +188,8 @@ For every shape:
   edge, and then it grows nothing.
 - A click gives some cell just when its point is on the board. Off the board, a drag returns the same
   view, and neither call grows anything. A drag always keeps the view's segments and zoom.
+- A drag that's beyond the plane's 0.98 returns the same view too, and grows nothing. Where that limit
+  falls with a zoom other than 1 is only tested.
 - A fill fails just when its radius isn't at least 0 and under 1, and then it grows nothing.
   Otherwise the center is first, and no cell is listed twice.
 - With a zoom of 1, the zoom's formula changes no point and no radius, not even by rounding.

@@ -10,6 +10,7 @@ import ./lens
 import ./mesh { Cell, Side, origin }
 import ./rings
 import ./routes
+import ./shape { Geometry }
 import ./space { Motion, Point, Space, angle_of, length, unit, zero }
 
 pub data View {
@@ -147,8 +148,14 @@ pub fn panned(edit grid: Grid, view: View, edge: Int) -> View {
   View { ..view, center: entered.cell, rotation, offset: zero }
 }
 
-// Whether a point can be clicked or dragged. One that isn't finite can't.
+// Whether a point can be clicked. One that isn't finite can't.
 fn is_on_board(point: Point) -> Bool { length(point) <= 0.995 }
+
+// Whether a drag can start or end at a point. Drags add up, and a few from the very rim of the
+// plane would grow millions of cells.
+fn is_in_reach(geometry: Geometry, zoom: F64, point: Point) -> Bool {
+  is_on_board(point) and (geometry != :flat or lens.unzoomed_radius(length(point), zoom) <= 0.98)
+}
 
 pub fn cell_under(edit grid: Grid, view: View, point: Point) -> Cell? {
   if not is_on_board(point) { return none }
@@ -157,7 +164,10 @@ pub fn cell_under(edit grid: Grid, view: View, point: Point) -> Cell? {
 }
 
 pub fn dragged(edit grid: Grid, view: View, from: Point, to: Point) -> View {
-  if not is_on_board(from) or not is_on_board(to) { return view }
+  geometry = grid.shape.geometry()
+  if not is_in_reach(geometry, view.zoom, from) or not is_in_reach(geometry, view.zoom, to) {
+    return view
+  }
 
   (center, frame) = slide(edit grid, view, from, to)
 

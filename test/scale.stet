@@ -83,27 +83,46 @@ fn fills_heptagons() -> Bool {
   outlines.size > 100_000 and Set.of(outlines.map(outline => outline.cell)).size == outlines.size
 }
 
+fn diagonal(x: F64) -> Point { Point { x, y: x } }
+
+// Whether a drag from a point of the diagonal to the opposite one keeps hold of its cell.
+fn drags_across(edit tiling: Tiling, view: View, x: F64) -> Bool {
+  held = tiling.cell_under(view, diagonal(x))
+  tiling.cell_under(tiling.dragged(view, diagonal(x), diagonal(-x)), diagonal(-x)) == held
+}
+
 // The rim is where the plane is slowest, and a diagonal is the longest way to it.
 fn reaches_rim_of_squares() -> Bool {
   var tiling = Tiling(4, 4)
-  (corner, opposite) = (Point { x: 0.7035, y: 0.7035 }, Point { x: -0.7035, y: -0.7035 })
-  clicked = tiling.cell_under(View {}, corner)
-  view = tiling.dragged(View {}, corner, opposite)
-  tiling.cell_under(view, opposite) == clicked
-    and tiling.size() < 200_000
+  drags_across(edit tiling, View {}, 0.6929)
+    and tiling.size() < 12_000
+    and tiling.cell_under(View {}, diagonal(0.7035)) is not none
+    and tiling.size() == 209 * 209
     and 70_000 < tiling.outlines_within(View {}, 0.99).size < 72_000
 }
 
-// Standing back brings four times the distance within reach, and so sixteen times the cells.
+// Standing back takes a click or a fill four times as far, to sixteen times the cells. The longest
+// drag stays the same.
 fn stands_back_from_squares() -> Bool {
   var tiling = Tiling(4, 4)
-  (corner, opposite) = (Point { x: 0.7035, y: 0.7035 }, Point { x: -0.7035, y: -0.7035 })
-  start = View { zoom: 0.25 }
-  clicked = tiling.cell_under(start, corner)
-  view = tiling.dragged(start, corner, opposite)
-  tiling.cell_under(view, opposite) == clicked
-    and 2_700_000 < tiling.size() < 2_900_000
-    and 11_000 < tiling.outlines_within(start, 0.9).size < 12_000
+  view = View { zoom: 0.25 }
+  drags_across(edit tiling, view, 0.6508)
+    and tiling.size() < 12_000
+    and tiling.cell_under(view, diagonal(0.7035)) is not none
+    and tiling.size() == 833 * 833
+    and 11_000 < tiling.outlines_within(view, 0.9).size < 12_000
+}
+
+// Each swipe goes from the middle off the disk, in small moves.
+fn swipes_across_squares() -> Bool {
+  var tiling = Tiling(4, 4), view = View { zoom: 0.25 }
+  for _ in 0..20 {
+    for step in 0..800 {
+      view = tiling.dragged(view, diagonal(0.001 * F64(step)), diagonal(0.001 * F64(step + 1)))
+    }
+  }
+
+  1_000_000 < tiling.size() < 1_200_000
 }
 
 fn zooms_on_the_way() -> Bool {
@@ -133,6 +152,7 @@ fn main() -> u8 {
     run("a fill of heptagons out to 0.9999", fills_heptagons),
     run("a click, a drag and a fill at the rim of the squares", reaches_rim_of_squares),
     run("the rim of the squares with a zoom of 0.25", stands_back_from_squares),
+    run("twenty swipes off the squares with a zoom of 0.25", swipes_across_squares),
     run("100,000 zooms, drags and clicks among heptagons", zooms_on_the_way),
   ]
 

@@ -77,7 +77,14 @@ test "the board ends at 0.995 in the zoomed picture" {
   expect tiling.size() == 1
   for point in [at(0.994, 0.0), at(0.995, 0.0)] {
     expect tiling.cell_under(view, point) is not none
-    expect tiling.dragged(view, point, at(0.0, 0.0)).center == tiling.cell_under(view, point)
+    after = tiling.dragged(view, point, at(0.0, 0.0))
+
+    // A drag in the plane only reaches this far when it's zoomed well in.
+    if tiling.geometry() == :flat and view.zoom < 10.0 {
+      expect after == view
+    } else {
+      expect after.center == tiling.cell_under(view, point)
+    }
   }
 }
 
