@@ -35,3 +35,10 @@ test "a cube's side faces are halfway to the rim, and its far face is the rim" {
   expect is_near(try cube.project(side, zero), Point { x: 0.0, y: 0.5 })
   expect cube.project(cube.across(side, 2, 0), zero) is none
 }
+
+// One cell of this shape would take 8 GB, so it's only measured here.
+test "a walk stops if rounding leaves nothing of its frame" {
+  space = Space(Shape(1_000_000_000, 1_000_000_000))
+  frame = space.across(space.frame(real(1.0), 0.0), 0, 0)
+  expect frame.angle().is_nan() and space.exit_toward_middle(frame) is none
+}

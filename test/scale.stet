@@ -138,6 +138,18 @@ fn zooms_on_the_way() -> Bool {
   tiling.distance(origin, view.center) > 50_000
 }
 
+// Rounding leaves the last of these drags with no place to go. They take about 1 GB.
+fn drags_a_huge_shape() -> Bool {
+  var tiling = Tiling(1_000_000, 1_000_000)
+  var view = tiling.dragged(View {}, Point { x: 0.32, y: -0.57 }, Point { x: 0.06, y: -0.11 })
+  for (x, y) in [(0.92, -0.05), (0.28, -0.88), (0.02, -0.8), (-0.35, -0.9)] {
+    view = tiling.dragged(view, Point { x, y }, Point { x: -x, y: -y })
+  }
+
+  tiling.cell_under(view, middle) is not none
+    and tiling.dragged(view, middle, diagonal(0.1)) != view
+}
+
 fn main() -> u8 {
   results = [
     run("13 rings of heptagons", grows_heptagons),
@@ -154,6 +166,7 @@ fn main() -> u8 {
     run("the rim of the squares with a zoom of 0.25", stands_back_from_squares),
     run("twenty swipes off the squares with a zoom of 0.25", swipes_across_squares),
     run("100,000 zooms, drags and clicks among heptagons", zooms_on_the_way),
+    run("drags with a million sides and a million at a corner", drags_a_huge_shape),
   ]
 
   if results.has(false) { 1 } else { 0 }
