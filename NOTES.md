@@ -20,6 +20,7 @@ None.
 10. A zoom of 1 changes no picture and no answer, not even by rounding.
 11. At any zoom, a drag that's in reach leaves the place that I took hold of under the pointer.
 12. A drag that's out of reach changes nothing and grows nothing.
+13. A drag on an accepted view never panics, so long as memory lasts.
 
 ## Other rules
 - Distance counts edges crossed, so two cells that share only a corner aren't neighbors.
@@ -51,6 +52,7 @@ None.
   gives no cell, a drag from or to there returns the same view, and neither grows anything.
 - In the plane, a drag is also out of reach if either point shows a place that a zoom of 1 would draw
   more than 0.98 from the middle. It isn't cut short at that limit. Clicks and fills have no such limit.
+- If rounding leaves a drag no usable place to go, it returns the same view. It may have grown cells.
 - A fill gives each cell that has some part within its radius, once. The center is first, and the
   order doesn't depend on what's grown. It fails unless the radius is at least 0 and under 1.
 - A cell that just touches a fill's circle, to within rounding, is in the fill.

@@ -173,6 +173,13 @@ one direction cost four times as much. Along a diagonal of the squares, three of
 100,000 cells, twelve grow 1.6 million, and 47 grow 25 million, or 1.6 GB. Twenty swipes from the
 middle off the disk grow 1.1 million, or 70 MB.
 
+## Rounding
+Rounding never affects which cell is which, but it can affect where a view is.
+
+**A drag may go nowhere.** It always returns a view that you can go on using. If rounding leaves it no
+usable place to go, that's the same view, though cells may have been grown on the way. This can
+happen in huge shapes, such as 30000, 30000, and in any hyperbolic one if you set an offset very near 1.
+
 ## What's proved
 For every shape:
 - A tiling is refused just when a number is under 3. Otherwise it has the shape that you asked for

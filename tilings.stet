@@ -298,7 +298,8 @@ pub spec fn Tiling.is_in_reach(self, view: View, point: Point) -> Bool {
 // Returns the view in which the place that was drawn at `from` is drawn at `to`. The board slides
 // along the shortest line between them, without spinning, and the new center is the cell that's
 // then under the middle of the disk. If either point is off the board, the view stays as it is.
-// In the plane, it also stays if either shows a place that a zoom of 1 would draw beyond 0.98.
+// In the plane, it also stays if either shows a place that a zoom of 1 would draw beyond 0.98. And
+// it stays if rounding leaves it no usable place to go, as can happen in a huge shape.
 pub fn Tiling.dragged(edit self, view: View, from: Point, to: Point) -> View {
   require @has(view.center)
   claim @has(result.center) and result.segments == view.segments and result.zoom == view.zoom

@@ -170,10 +170,18 @@ pub fn dragged(edit grid: Grid, view: View, from: Point, to: Point) -> View {
   }
 
   (center, frame) = slide(edit grid, view, from, to)
+  view.moved_to(center, frame) else view
+}
+
+// Returns none if rounding has left the frame with no place under the middle of the disk.
+fn View.moved_to(self, center: Cell, frame: Motion) -> View? {
+  claim never panics
 
   // A view with no offset is drawn more plainly, and dragging back has to restore that too.
   offset = if length(frame.offset()) < 1e-10 { zero } else { frame.offset() }
-  View { ..view, center, rotation: frame.angle(), offset }
+  rotation = frame.angle()
+  if not (length(offset) < 1.0 and rotation.is_finite()) { return none }
+  View { ..self, center, rotation, offset }
 }
 
 // Slides the board, and walks from the view's center to the cell that's then under the middle of
@@ -190,6 +198,10 @@ fn slide(edit grid: Grid, view: View, from: Point, to: Point) -> (Cell, Motion) 
     if not seen.add(entered.cell) { break }
     cell = entered.cell
     frame = measures.across(frame, edge, entered.edge)
+
+    // Rounding can put the walk's goal on the rim, endlessly far away. It usually takes it off
+    // again in a few steps, but along a straight row of cells it may never do so.
+    if seen.size > 64 { frame = measures.clear_of_rim(frame) }
   }
 
   (cell, frame)

@@ -124,17 +124,25 @@ pub fn Space.across(self, frame: Motion, exit: Int, entrance: Int) -> Motion {
   Motion { a: scaled(a, shrink), b: scaled(b, shrink) }
 }
 
+// If a hyperbolic frame's offset is within rounding of the rim, this moves it just far enough in
+// that the next step can't round it back.
+pub fn Space.clear_of_rim(self, frame: Motion) -> Motion {
+  margin = 1e-14
+  if @geometry != :hyperbolic or (length(frame.offset()) - 1.0).abs() >= margin { return frame }
+  Motion { ..frame, b: scaled(frame.b, 1.0 - 2.0 * margin) }
+}
+
 // In an edge's own frame, it runs up the y axis with its middle at 0, and its cell is on the left.
 fn Space.edge_frame(self, edge: Int) -> Motion {
   @compose(rotation(@direction(edge)), translation(real(@to_edge)))
 }
 
 // Returns the edge of a cell to cross to get nearer to the middle of the disk, or none if the cell
-// is already under it.
+// is already under it. It's also none if rounding has left nothing of the frame.
 pub fn Space.exit_toward_middle(self, frame: Motion) -> Int? {
   (numerator, denominator) = @apply(frame.inverse(), zero)
   turns = angle_of(product(numerator, conjugate(denominator))) / tau
-  nearest = (turns * F64(@sides)).round().to_int() else panic("a frame is finite")
+  nearest = try (turns * F64(@sides)).round().to_int()
   edge = nearest.floor_mod(@sides)
 
   (above, below) = @apply(@compose(frame, @edge_frame(edge)).inverse(), zero)
