@@ -1,6 +1,6 @@
-import tilings { Cell, InvalidRadius, Tiling, View, origin }
-import ./pictures { are_near, fit_together, points }
-import ./places { at, radius, shapes }
+import tilings { InvalidRadius, Tiling, View, origin }
+import ./pictures { are_near, fit_together, nearest, points }
+import ./places { at, shapes }
 import ./walks { Drags, drag_about, wander }
 
 const radii: List<F64> = [0.0, 0.5, 0.9, 0.99]
@@ -37,12 +37,6 @@ test "a cell that just touches the circle is in the fill" {
 test "the largest radius takes in all of a sphere, even with the far point on a corner" {
   var tiling = Tiling(3, 3)
   expect tiling.outlines_within(View {}, 1.0.nextafter(0.0)).size == 4
-}
-
-// Returns how near a finely drawn cell's edges come to the middle. It's a little too much.
-fn nearest(edit tiling: Tiling, view: View, cell: Cell) -> F64 {
-  edges = tiling.outline(View { ..view, segments: 100 }, cell).edges
-  edges.flat_map(line => line.map(radius)).min_by(away => away) else panic("a cell has edges")
 }
 
 test "a fill has just the cells that come within its radius, each once" (drags: Drags, size: u8) {

@@ -50,6 +50,12 @@ pub fn fit_together(edit tiling: Tiling, outlines: [Outline]) -> Bool {
   outlines.all(is_on_disk)
 }
 
+// Returns how near a finely drawn cell's edges come to the middle. It's a little too much.
+pub fn nearest(edit tiling: Tiling, view: View, cell: Cell) -> F64 {
+  edges = tiling.outline(View { ..view, segments: 100 }, cell).edges
+  edges.flat_map(line => line.map(radius)).min_by(away => away) else panic("a cell has edges")
+}
+
 // Counts how many times the borders go counterclockwise around a point.
 pub fn winding(outline: Outline, point: Point) -> Int {
   var turns = 0

@@ -3,7 +3,7 @@
 
 import math { tau }
 import tilings { Point, Tiling, View }
-import ./pictures { is_on_disk }
+import ./pictures { is_on_disk, winding }
 import ./places { Zoom, at, gap, polar, radius, shapes }
 import ./walks { Drags, reach }
 
@@ -52,5 +52,18 @@ test "a drag on any view returns one that can be clicked and drawn" (
     // Only rounding may keep it from moving.
     expect after != view or gap(from, to) < 1e-9 or radius(view.offset) > 1.0 - 1e-6
     view = after
+  }
+}
+
+test "a fill leaves no hole in any view" (offset: Offset, degrees: u16) {
+  (sides, meeting) = each(shapes + more_shapes)
+  var tiling = Tiling(sides, meeting)
+  view = View { rotation: F64(degrees).to_radians(), offset: offset.point() }
+  fill = tiling.outlines_within(view, 0.5)
+  under_middle = tiling.cell_under(view, middle)
+  expect fill.all(is_on_disk) and fill.any(outline => outline.cell == under_middle)
+  for i in 1..=20 {
+    point = polar(0.023 * F64(i), 2.4 * F64(i))
+    expect fill.any(outline => winding(outline, point) == 1)
   }
 }
