@@ -21,6 +21,7 @@ None.
 11. At any zoom, a drag that's in reach leaves the place that I took hold of under the pointer.
 12. A drag that's out of reach changes nothing and grows nothing.
 13. A drag on an accepted view never panics, so long as memory lasts.
+14. In any view that's accepted, a fill has every cell that comes within its radius.
 
 ## Other rules
 - Distance counts edges crossed, so two cells that share only a corner aren't neighbors.
@@ -53,8 +54,9 @@ None.
 - In the plane, a drag is also out of reach if either point shows a place that a zoom of 1 would draw
   more than 0.98 from the middle. It isn't cut short at that limit. Clicks and fills have no such limit.
 - If rounding leaves a drag no usable place to go, it returns the same view. It may have grown cells.
-- A fill gives each cell that has some part within its radius, once. The center is first, and the
-  order doesn't depend on what's grown. It fails unless the radius is at least 0 and under 1.
+- A fill gives the center first, even if it's out of reach, and then each other cell that has some
+  part within its radius, once. The order doesn't depend on what's grown. It fails unless the radius
+  is at least 0 and under 1.
 - A cell that just touches a fill's circle, to within rounding, is in the fill.
 - In a hyperbolic tiling, clicks, drags and fills are as quick and precise far out as at the origin.
 - A view's zoom is 1 unless I say. One that isn't from 0.25 to 10 panics, as no segments does.

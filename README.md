@@ -117,10 +117,13 @@ plane is drawn as the Poincaré disk, the sphere with its far point spread aroun
 plane as if through a fisheye lens.
 
 A drag also sets the view's `offset`, which is the place in the center that's under the middle of
-the disk. Save it with the rest of the view, but don't move it out of that cell yourself. In a
-dragged view, an edge gets more points where it needs them, so don't count on `segments + 1`. With
-under 8 segments, that only happens on the far half of a sphere. An edge that passes through or near
-the far point runs along the rim, and two that run side by side there can overlap by a sliver.
+the disk. Save it with the rest of the view. If you set it yourself, or keep a view when you change
+shape, it can be outside the center. A fill then still gives the center first, even if that's out of
+reach, and then just the other cells that come within its radius.
+
+In a dragged view, an edge gets more points where it needs them, so don't count on `segments + 1`.
+With under 8 segments, that only happens on the far half of a sphere. An edge that passes through or
+near the far point runs along the rim, and two that run side by side there can overlap by a sliver.
 
 A zoom moves each point of an outline with its place. With 8 segments or more, it also adds points
 where a line would stray from its edge, so that clicks still agree with the picture. Zooming in makes
@@ -226,8 +229,7 @@ These panic if they fail:
 - No edge is glued twice, which the proofs about crossing back and about corners rely on.
 - A route ends where you asked.
 - A view's rotation is finite, it has at least one segment, its offset is under 1, and its zoom is
-  from 0.25 to 10. Nothing checks that the offset is inside the center. If it isn't, as can happen
-  with a view from another shape, a fill can leave out cells.
+  from 0.25 to 10.
 - The tiling has the cells and edges that you pass. It can't tell which tiling a cell came from.
 
 ## What's only tested
@@ -250,7 +252,7 @@ These panic if they fail:
 - A drag carries its place along the shortest line without spinning, dragging back undoes it, and
   the new center is under the middle of the disk. Outlines still meet after 100,000 drags, and with
   a sphere's far point on or near an edge or a corner.
-- A fill has just the cells that come within its radius, in an order that doesn't depend on what's
-  been grown.
+- After its center, a fill has just the cells that come within its radius, in an order that doesn't
+  depend on what's been grown. The offset can be inside the center or not.
 - A zoom moves outlines, clicks and fills as its formula says. At any zoom, outlines still meet,
   clicks still agree with the borders, and a drag leaves its place under the pointer.

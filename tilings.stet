@@ -237,8 +237,8 @@ pub fn Tiling.outlines(edit self, view: View, radius: Size) -> List<Outline> {
 }
 
 // Returns the outlines of the cells that have some part within `radius` of the middle of the disk.
-// The view's center is first, and the order doesn't depend on what's been grown. It fails unless
-// the radius is at least 0 and under 1.
+// The view's center is first, even if an offset leaves it out of reach, and the order doesn't
+// depend on what's been grown. It fails unless the radius is at least 0 and under 1.
 pub fn Tiling.outlines_within(edit self, view: View, radius: F64) -> List<Outline>
     fails InvalidRadius {
   require @has(view.center)

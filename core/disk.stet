@@ -80,9 +80,8 @@ pub fn outlines_within(edit grid: Grid, view: View, radius: F64) -> List<Outline
   List.filled_by(found.size, i => pen.draw(found[i].0, found[i].1))
 }
 
-// The straight line from the middle to any place within the radius crosses only edges that are
-// within it too. So a search across those edges finds every cell, and reaches no others. The radius
-// is measured with a zoom of 1.
+// Returns the center, and then the other cells that come within a radius, which is measured with a
+// zoom of 1.
 fn frames_within(
   edit grid: Grid,
   measures: Space,
@@ -92,29 +91,54 @@ fn frames_within(
   claim result.size >= 1 and result[0].0 == view.center
   claim are_distinct(result)
 
-  var found: List<(Cell, Motion)> = [(view.center, view.frame(measures))]
-  var seen = Set.of([view.center]), next = 0
-  while next < found.size {
-    invariant found.size >= 1 and found[0].0 == view.center
-    invariant are_distinct(found) and every item in found { seen.has(item.0) }
+  var fill = Fill { found: [], seen: Set() }
+  center_frame = view.frame(measures)
+  fill.spread(edit grid, measures, radius, (view.center, center_frame))
 
-    (cell, frame) = found[next]
+  // An offset can be outside its center, and leave that cell out of reach.
+  (cell, frame) = walk_to_middle(edit grid, measures, view.center, center_frame)
+  fill.spread(edit grid, measures, radius, (cell, measures.inside_rim(frame)))
+  fill.found
+}
+
+type Fill { found: List<(Cell, Motion)>, seen: Set<Cell> }
+  claim are_distinct(@found) and every item in @found { @seen.has(item.0) }
+
+// Adds a cell if it's new, and searches on from it across the edges that come within the radius.
+// The straight line from the middle to any place within it crosses only such edges. So from the
+// cell under the middle, this finds every cell that's in reach, and no others.
+fn Fill.spread(edit self, edit grid: Grid, measures: Space, radius: F64, start: (Cell, Motion)) {
+  spec first = if (old @found).is_empty() { start.0 } else { (old @found)[0].0 }
+
+  claim if (old @seen).has(start.0) {
+    identical(@found, old @found)
+  } else {
+    @found.size >= 1 and @found[0].0 == first
+  }
+
+  if not @seen.add(start.0) { return }
+
+  var next = @found.size
+  @found.push(start)
+  while next < @found.size {
+    invariant @found.size >= 1 and @found[0].0 == first
+    invariant are_distinct(@found) and every item in @found { @seen.has(item.0) }
+
+    (cell, frame) = @found[next]
     next += 1
     for edge in 0..grid.shape.sides {
-      invariant found.size >= 1 and found[0].0 == view.center
-      invariant are_distinct(found) and every item in found { seen.has(item.0) }
+      invariant @found.size >= 1 and @found[0].0 == first
+      invariant are_distinct(@found) and every item in @found { @seen.has(item.0) }
 
       // An edge that just touches the circle counts, whichever way it's rounded.
       if measures.clearance(frame, edge) > radius + 1e-12 { continue }
 
       entered = grid.cross(Side { cell, edge })
-      if seen.add(entered.cell) {
-        found.push((entered.cell, measures.across(frame, edge, entered.edge)))
+      if @seen.add(entered.cell) {
+        @found.push((entered.cell, measures.across(frame, edge, entered.edge)))
       }
     }
   }
-
-  found
 }
 
 spec fn are_distinct(found: [(Cell, Motion)]) -> Bool {
@@ -184,12 +208,21 @@ fn View.moved_to(self, center: Cell, frame: Motion) -> View? {
   View { ..self, center, rotation, offset }
 }
 
-// Slides the board, and walks from the view's center to the cell that's then under the middle of
-// the disk. It returns that cell and its frame.
+// Slides the board, and returns the cell that's then under the middle of the disk, and its frame.
 fn slide(edit grid: Grid, view: View, from: Point, to: Point) -> (Cell, Motion) {
   measures = Space(grid.shape)
   (start, end) = (lens.unzoomed(from, view.zoom), lens.unzoomed(to, view.zoom))
-  var cell = view.center, frame = measures.slide(view.frame(measures), start, end)
+  walk_to_middle(edit grid, measures, view.center, measures.slide(view.frame(measures), start, end))
+}
+
+// Walks to the cell that's under the middle of the disk, and returns it and its frame.
+fn walk_to_middle(
+  edit grid: Grid,
+  measures: Space,
+  start: Cell,
+  start_frame: Motion,
+) -> (Cell, Motion) {
+  var cell = start, frame = start_frame
   var seen = Set.of([cell])
   while measures.exit_toward_middle(frame) is some(edge) {
     entered = grid.cross(Side { cell, edge })

@@ -132,6 +132,14 @@ pub fn Space.clear_of_rim(self, frame: Motion) -> Motion {
   Motion { ..frame, b: scaled(frame.b, 1.0 - 2.0 * margin) }
 }
 
+// If rounding pushes a hyperbolic frame's offset over the rim, a walk toward it ends with the whole
+// picture reflected outside the disk. This reflects such a frame back.
+pub fn Space.inside_rim(self, frame: Motion) -> Motion {
+  radius = length(frame.offset())
+  if @geometry != :hyperbolic or radius <= 1.0 { return frame }
+  Motion { ..frame, b: scaled(frame.b, 1.0 / (radius * radius)) }
+}
+
 // In an edge's own frame, it runs up the y axis with its middle at 0, and its cell is on the left.
 fn Space.edge_frame(self, edge: Int) -> Motion {
   @compose(rotation(@direction(edge)), translation(real(@to_edge)))
@@ -158,8 +166,12 @@ pub fn Space.clearance(self, frame: Motion, edge: Int) -> F64 {
   k = curvature(@geometry)
   rise = 2.0 * product(numerator, conjugate(denominator)).y
   level = length(denominator).powi(2) - k * length(numerator).powi(2)
-  run = level + (level * level + k * rise * rise).abs().sqrt()
-  y = if rise.abs() < @half_edge * run { rise / run } else { @half_edge.copysign(rise) }
+
+  // This is the root of level² + k rise². Those two would cancel near the end of a very long edge.
+  root = length(sum(product(denominator, denominator), scaled(product(numerator, numerator), -k)))
+  run = level + root
+  is_on_edge = level > 0.0 and rise.abs() < @half_edge * run
+  y = if is_on_edge { rise / run } else { @half_edge.copysign(rise) }
   @project(own, Point { x: 0.0, y }).map(length) else 1.0
 }
 
