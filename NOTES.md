@@ -23,6 +23,8 @@ None.
 13. A drag on an accepted view never panics, so long as memory lasts.
 14. In any view that's accepted, a fill has every cell that comes within its radius.
 
+The rules about the picture hold to within rounding, and README.md says where that can be seen.
+
 ## Other rules
 - Distance counts edges crossed, so two cells that share only a corner aren't neighbors.
 - Edge 0 of every cell but the origin leads one ring nearer to the origin.
@@ -46,7 +48,8 @@ None.
 - A click goes by the true edges, whatever the segments. Within rounding of an edge or a corner, it
   gives any cell that touches it.
 - A drag slides the board without spinning, along the shortest line between the two places, or any
-  line if they're opposite on a sphere. Dragging straight back restores the picture.
+  line if they're opposite on a sphere. Dragging straight back restores the picture after one drag,
+  but not after a long run of them.
 - A dragged view keeps its segments, and its center is the cell under the middle of the disk. Its
   rotation turns it about the middle of the disk, and a pan slides the neighbor's middle there.
 - A point that's more than 0.995 from the middle, or isn't finite, is off the board. A click there

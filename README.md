@@ -144,6 +144,7 @@ origin. In a hyperbolic tiling, so do clicks, drags and fills: 100,000 drags amo
 tenth of a second. A fill there has about ten times the cells for each 9 that you add to its radius,
 such as 85 heptagons at 0.9 and 1,079 at 0.99. Getting past a corner grows the cells around it, so
 with millions at a corner, a click or a drag near one is slow, and with billions it can fill memory.
+The same goes for a fill whose offset is near or beyond one.
 
 **The plane is costly near the rim,** where the lens squeezes hundreds of cells into the last
 hundredth of the radius. These are the most cells that one call needs in a new tiling of squares,
@@ -179,9 +180,23 @@ middle off the disk grow 1.1 million, or 70 MB.
 ## Rounding
 Rounding never affects which cell is which, but it can affect where a view is.
 
-**A drag may go nowhere.** It always returns a view that you can go on using. If rounding leaves it no
-usable place to go, that's the same view, though cells may have been grown on the way. This can
-happen in huge shapes, such as 30000, 30000, and in any hyperbolic one if you set an offset very near 1.
+**To undo drags, keep your earlier views.** Dragging straight back restores the picture after one
+drag, but a long run of drags can't be retraced, because the hyperbolic plane magnifies any rounding.
+In 7, 3, ten drags from (0.5, 0.2) to (-0.3, 0.4) and ten back come home to within a millionth.
+Thirty and thirty back end 48 steps from the origin.
+
+**Drags lose precision in huge shapes.** Keep to 1,000 sides and 1,000 at a corner if that matters.
+Beyond those, a drag can leave a neighbor under the pointer, in place of the cell that it took hold
+of. In 10000, 10000, a drag from (-0.31, -0.93) to (0.31, 0.93) and then one from (0.95, 0.25) to
+(-0.95, -0.25) does so. It's also been seen, rarely, in 3000, 3000 and in 3, 1000000, but never in
+over a million drags in 1000, 1000.
+
+**A drag may go nowhere.** It always returns a view that you can go on using. If rounding leaves it
+no usable place to go, that's the same view, though cells may have been grown on the way. This can
+happen in huge shapes, such as 30000, 30000.
+
+An offset that's very near 1 has the same effects in any hyperbolic shape. Within about 1e-12 of it,
+clicks, fills and other outlines can also disagree about where the view is.
 
 ## What's proved
 For every shape:
@@ -249,9 +264,11 @@ These panic if they fail:
   where the straight segments cut off its rim.
 - A click gives the cell whose middle is nearest. With the default segments, a point that's more
   than 0.02 from the rim and from every true edge is inside that cell's borders and no other's.
-- A drag carries its place along the shortest line without spinning, dragging back undoes it, and
-  the new center is under the middle of the disk. Outlines still meet after 100,000 drags, and with
-  a sphere's far point on or near an edge or a corner.
+- A drag that's in reach carries its place along the shortest line without spinning, dragging back
+  undoes it, and the new center is under the middle of the disk. Outlines still meet after 100,000
+  drags, and with a sphere's far point on or near an edge or a corner.
+- A drag returns a view that can be clicked and drawn, and a fill leaves no hole, even if the offset
+  is within rounding of 1.
 - After its center, a fill has just the cells that come within its radius, in an order that doesn't
   depend on what's been grown. The offset can be inside the center or not.
 - A zoom moves outlines, clicks and fills as its formula says. At any zoom, outlines still meet,

@@ -1,4 +1,5 @@
 # Reviews
+The owner has since settled each question below. README.md and NOTES.md say what holds today.
 
 ## 2027-01-07: the whole package, after zooming was added
 **No bug found.**

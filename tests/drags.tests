@@ -27,6 +27,14 @@ test "a drag among heptagons, and back" {
   expect shows(edit tiling, back, first, 0.496970, 0.0)
 }
 
+test "ten drags among heptagons can be retraced" {
+  var tiling = Tiling(7, 3), view = View {}
+  (from, to) = (at(0.5, 0.2), at(-0.3, 0.4))
+  for _ in 0..10 { view = tiling.dragged(view, from, to) }
+  for _ in 0..10 { view = tiling.dragged(view, to, from) }
+  expect view.center == origin and shows(edit tiling, view, origin, 0.0, 0.0)
+}
+
 test "a dragged view can be turned and panned" {
   var tiling = Tiling(7, 3)
   view = tiling.dragged(View {}, at(0.5, 0.2), at(-0.3, 0.4))
