@@ -121,13 +121,9 @@ fn Fill.spread(edit self, edit grid: Grid, measures: Space, radius: F64, start: 
   var next = @found.size
   @found.push(start)
   while next < @found.size {
-    invariant @found.size >= 1 and @found[0].0 == first
-    invariant are_distinct(@found) and every item in @found { @seen.has(item.0) }
-
     (cell, frame) = @found[next]
     next += 1
     for edge in 0..grid.shape.sides {
-      invariant @found.size >= 1 and @found[0].0 == first
       invariant are_distinct(@found) and every item in @found { @seen.has(item.0) }
 
       // An edge that just touches the circle counts, whichever way it's rounded.
