@@ -1,5 +1,5 @@
 import tilings { Tiling, origin }
-import ./walks { wander }
+import ./helpers/inputs { wander }
 
 test "addresses and edge numbers don't depend on the order of growth" (a: List<u8>, b: List<u8>) {
   (sides, meeting) = (each(3..=7), each(3..=7))

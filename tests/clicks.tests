@@ -1,18 +1,19 @@
 import tilings { Point, Side, Tiling, View, origin }
-import ./places { Spot, at, distance, off_board, radius, shapes }
-import ./walks { Drags, drag_about, reach, wander }
-
-fn clicked(x: F64, y: F64, segments: Int) -> List<Int>? {
-  var tiling = Tiling(7, 3)
-  cell = try tiling.cell_under(View { segments }, at(x, y))
-  tiling.address(cell)
-}
+import ./helpers/formulas { at, distance, radius }
+import ./helpers/inputs { Drags, Spot, drag_about, off_board, shapes, spot_limit, wander }
+import ./helpers/pictures { clicked }
 
 test "a click among heptagons goes by the true edges, whatever the segments" {
-  segments = each(8, 1)
-  expect clicked(0.0, 0.0, segments) == [] and clicked(0.26, 0.0, segments) == []
-  expect clicked(0.27, 0.0, segments) == [0]
-  expect clicked(-0.6, 0.7, segments) == [3, 2, 4]
+  cases: List<(F64, F64, List<Int>)> = [
+    (0.0, 0.0, []),
+    (0.26, 0.0, []),
+    (0.27, 0.0, [0]),
+    (-0.6, 0.7, [3, 2, 4]),
+  ]
+
+  (x, y, address) = each(cases)
+  var tiling = Tiling(7, 3)
+  expect clicked(edit tiling, View { segments: each(8, 1) }, x, y) == address
 }
 
 test "a click off the board gives no cell and grows nothing" {
@@ -35,7 +36,7 @@ test "a click gives the cell whose middle is nearest" (turns: List<u8>, drags: D
   (sides, meeting) = each(shapes)
   var tiling = Tiling(sides, meeting)
   start = View { center: wander(edit tiling, origin, turns), rotation: 1.0, segments: 1 }
-  point = spot.within(reach(tiling))
+  point = spot.within(spot_limit(tiling))
   expect clicks_nearest_middle(edit tiling, start, point)
   expect clicks_nearest_middle(edit tiling, drag_about(edit tiling, start, drags), point)
 }

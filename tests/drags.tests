@@ -1,30 +1,20 @@
 import math { pi }
 import tilings { Cell, Geometry, Point, Tiling, View, origin }
-import ./places { Spot, at, distance, gap, off_board, radius, shapes }
-import ./walks { Drag, Drags, drag_about, reach }
-
-const middle = at(0.0, 0.0)
-
-fn middle_of(edit tiling: Tiling, view: View, cell: Cell) -> Point {
-  tiling.outline(view, cell).middle
-}
-
-// The ticket's coordinates are rounded to six places.
-fn shows(edit tiling: Tiling, view: View, cell: Cell, x: F64, y: F64) -> Bool {
-  gap(middle_of(edit tiling, view, cell), at(x, y)) < 1e-6
-}
+import ./helpers/formulas { at, distance, gap, middle, radius }
+import ./helpers/inputs { Drag, Drags, Spot, drag_about, off_board, shapes, spot_limit }
+import ./helpers/pictures { middle_of, shows }
 
 test "a drag among heptagons, and back" {
   var tiling = Tiling(7, 3)
   (from, to, first) = (at(0.5, 0.2), at(-0.3, 0.4), tiling.neighbor(origin, 0))
   view = tiling.dragged(View {}, from, to)
   expect tiling.address(view.center) == [0, 4]
-  expect shows(edit tiling, view, origin, -0.625507, 0.487640)
+  expect shows(edit tiling, view, [], -0.625507, 0.487640)
   expect tiling.cell_under(View {}, from) == first and tiling.cell_under(view, to) == first
 
   back = tiling.dragged(view, to, from)
-  expect back.center == origin and shows(edit tiling, back, origin, 0.0, 0.0)
-  expect shows(edit tiling, back, first, 0.496970, 0.0)
+  expect back.center == origin and shows(edit tiling, back, [], 0.0, 0.0)
+  expect shows(edit tiling, back, [0], 0.496970, 0.0)
 }
 
 test "ten drags among heptagons can be retraced" {
@@ -32,19 +22,19 @@ test "ten drags among heptagons can be retraced" {
   (from, to) = (at(0.5, 0.2), at(-0.3, 0.4))
   for _ in 0..10 { view = tiling.dragged(view, from, to) }
   for _ in 0..10 { view = tiling.dragged(view, to, from) }
-  expect view.center == origin and shows(edit tiling, view, origin, 0.0, 0.0)
+  expect view.center == origin and shows(edit tiling, view, [], 0.0, 0.0)
 }
 
 test "a dragged view can be turned and panned" {
   var tiling = Tiling(7, 3)
   view = tiling.dragged(View {}, at(0.5, 0.2), at(-0.3, 0.4))
   turned = View { ..view, rotation: view.rotation + pi / 2.0 }
-  expect shows(edit tiling, turned, origin, -0.487640, -0.625507)
+  expect shows(edit tiling, turned, [], -0.487640, -0.625507)
 
   panned = tiling.panned(view, 1)
   expect tiling.address(panned.center) == [0, 3]
-  expect shows(edit tiling, panned, panned.center, 0.0, 0.0)
-  expect shows(edit tiling, panned, origin, 0.162916, 0.772624)
+  expect shows(edit tiling, panned, [0, 3], 0.0, 0.0)
+  expect shows(edit tiling, panned, [], 0.162916, 0.772624)
 }
 
 test "dragging around a triangle of heptagons turns the picture" {
@@ -52,14 +42,14 @@ test "dragging around a triangle of heptagons turns the picture" {
   var view = tiling.dragged(View {}, middle, at(0.5, 0.0))
   view = tiling.dragged(view, at(0.5, 0.0), at(0.0, 0.5))
   view = tiling.dragged(view, at(0.0, 0.5), middle)
-  expect shows(edit tiling, view, origin, 0.0, 0.0)
-  expect shows(edit tiling, view, tiling.neighbor(origin, 0), 0.438503, -0.233868)
+  expect shows(edit tiling, view, [], 0.0, 0.0)
+  expect shows(edit tiling, view, [0], 0.438503, -0.233868)
 }
 
 test "drags along a row of squares add up" {
   var tiling = Tiling(4, 4)
   var view = tiling.dragged(View {}, at(0.5, 0.0), middle)
-  expect tiling.address(view.center) == [0, 2] and shows(edit tiling, view, origin, -0.5, 0.0)
+  expect tiling.address(view.center) == [0, 2] and shows(edit tiling, view, [], -0.5, 0.0)
   for _ in 1..1000 { view = tiling.dragged(view, at(0.5, 0.0), middle) }
   expect tiling.distance(origin, view.center) == 2357
 }
@@ -87,7 +77,7 @@ fn are_alike(edit tiling: Tiling, a: View, b: View, cell: Cell) -> Bool {
 test "a drag carries its place along the shortest line" (drags: Drags, last: Drag) {
   (sides, meeting) = each(shapes)
   var tiling = Tiling(sides, meeting)
-  (from, to) = (last.from.within(reach(tiling)), last.to.within(reach(tiling)))
+  (from, to) = (last.from.within(spot_limit(tiling)), last.to.within(spot_limit(tiling)))
   before = drag_about(edit tiling, View { rotation: 1.0, segments: 1 }, drags)
   after = tiling.dragged(before, from, to)
   expect after.segments == 1

@@ -1,13 +1,11 @@
 // A drag can put a sphere's far point anywhere.
 
 import tilings { Point, Tiling, View, origin }
-import ./pictures {
+import ./helpers/formulas { at, gap, middle, polar, radius }
+import ./helpers/inputs { Drag, Drags, drag_about }
+import ./helpers/pictures {
   any_cross, expect_clicks_are_seen, fit_together, is_only_in, leftness, lines, winding,
 }
-import ./places { at, gap, polar, radius }
-import ./walks { Drag, Drags, drag_about }
-
-const middle = at(0.0, 0.0)
 
 const spheres: List<(Int, Int)> = [(3, 3), (4, 3), (3, 4), (5, 3), (3, 5)]
 
@@ -47,7 +45,7 @@ fn aimed(edit sphere: Tiling, segments: Int, target: Int, miss: Point) -> View {
 }
 
 // Returns how near a straight line comes to the middle of the disk.
-fn nearest(a: Point, b: Point) -> F64 {
+fn line_clearance(a: Point, b: Point) -> F64 {
   (dx, dy) = (b.x - a.x, b.y - a.y)
   along = if a == b {
     0.0
@@ -60,7 +58,8 @@ fn nearest(a: Point, b: Point) -> F64 {
 
 // Checks what has to hold of a whole sphere, however few its segments.
 fn expect_whole(edit sphere: Tiling, view: View) {
-  // These are drawn as they were before there were drags, which outlines.tests covers.
+  // A view with no offset gets no extra points, so a coarse one isn't whole. outlines.tests says
+  // what holds of it.
   if view.offset == middle and view.segments < 8 { return }
 
   outlines = sphere.outlines(view, 9)
@@ -80,7 +79,7 @@ fn expect_whole(edit sphere: Tiling, view: View) {
   // No line between two points on the far half cuts in toward the middle.
   for (a, b) in all {
     outer = min(radius(a), radius(b))
-    if outer > 0.55 { expect nearest(a, b) > outer - 0.02 }
+    if outer > 0.55 { expect line_clearance(a, b) > outer - 0.02 }
   }
 
   // Each point is painted once.

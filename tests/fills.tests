@@ -1,7 +1,7 @@
 import tilings { InvalidRadius, Tiling, View, origin }
-import ./pictures { are_near, fit_together, nearest, points }
-import ./places { at, shapes }
-import ./walks { Drags, drag_about, wander }
+import ./helpers/formulas { at, middle }
+import ./helpers/inputs { Drags, drag_about, shapes, wander }
+import ./helpers/pictures { are_near, cell_clearance, fit_together, points }
 
 const radii: List<F64> = [0.0, 0.5, 0.9, 0.99]
 
@@ -31,7 +31,7 @@ test "a cell that just touches the circle is in the fill" {
   var cube = Tiling(4, 3)
   view = View { rotation: each(0.0, 1.0, 2.0) }
   expect [0.2499, 0.25].map(limit => cube.outlines_within(view, limit).size) == [1, 5]
-  expect cube.outlines_within(cube.dragged(View {}, at(0.25, 0.0), at(0.0, 0.0)), 0.0).size == 2
+  expect cube.outlines_within(cube.dragged(View {}, at(0.25, 0.0), middle), 0.0).size == 2
 }
 
 test "the largest radius takes in all of a sphere, even with the far point on a corner" {
@@ -52,10 +52,14 @@ test "a fill has just the cells that come within its radius, each once" (drags: 
 
   // An edge that's very near the middle can pass it between two points.
   margin = if limit < 0.1 { 0.02 } else { 0.002 }
-  for cell in cells[1..] { expect nearest(edit tiling, view, cell) <= limit + margin }
+  for cell in cells[1..] {
+    expect cell_clearance(edit tiling, view, cell) <= limit + margin
+  }
 
   beyond = Set.of(cells.flat_map(cell => tiling.neighbors(cell))).difference(Set.of(cells))
-  for cell in beyond { expect nearest(edit tiling, view, cell) > limit - 1e-9 }
+  for cell in beyond {
+    expect cell_clearance(edit tiling, view, cell) > limit - 1e-9
+  }
 }
 
 fn fill_addresses(edit tiling: Tiling, drags: Drags) -> List<List<Int>> {

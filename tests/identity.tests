@@ -3,7 +3,7 @@
 
 import random
 import tilings { Cell, Side, Tiling, origin }
-import ./model { Matrix, Model }
+import ./helpers/model { Matrix, Model }
 
 type Position { side: Side, matrix: Matrix }
 

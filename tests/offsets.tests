@@ -1,9 +1,9 @@
 // Fills in views whose offset wasn't set by a drag in this shape, and so can be anywhere.
 
 import tilings { Tiling, View, origin }
-import ./pictures { are_near, fit_together, nearest, points }
-import ./places { Spot, Zoom, at, gap, magnified, shapes }
-import ./walks { wander }
+import ./helpers/formulas { at, gap, magnified, middle }
+import ./helpers/inputs { Spot, Zoom, shapes, wander }
+import ./helpers/pictures { are_near, cell_clearance, fit_together, points }
 
 fn filled(edit tiling: Tiling, view: View, limit: F64) -> List<List<Int>> {
   tiling.outlines_within(view, limit).map(outline => tiling.address(outline.cell))
@@ -17,7 +17,7 @@ fn fills(edit tiling: Tiling, view: View, limit: F64, others: List<List<Int>>) -
 
 test "a fill has the cells in reach of a view from another shape" {
   var octagons = Tiling(8, 8), tiling = Tiling(7, 3)
-  view = octagons.dragged(View {}, at(0.6, 0.0), at(0.0, 0.0))
+  view = octagons.dragged(View {}, at(0.6, 0.0), middle)
   expect fills(edit tiling, view, 0.3, [[0], [0, 2], [0, 3], [0, 4], [1, 2]])
   expect fills(edit tiling, view, 0.0, [[0]])
   expect tiling.outlines_within(view, 0.6).size == 17
@@ -63,7 +63,7 @@ test "with any offset, a fill has its center and then just the cells in reach" (
   (view, limit) = (View { ..plain, zoom: pick.factor() }, 0.7 * F64(size) / 255.0)
   fill = tiling.outlines_within(view, magnified(at(limit, 0.0), view.zoom).x)
   cells = fill.map(outline => outline.cell)
-  under_middle = try tiling.cell_under(view, at(0.0, 0.0))
+  under_middle = try tiling.cell_under(view, middle)
   expect cells[0] == center and cells.has(under_middle) and Set.of(cells).size == cells.size
   expect fit_together(edit tiling, fill)
   for outline in [fill[0], try fill.last()] {
@@ -73,11 +73,13 @@ test "with any offset, a fill has its center and then just the cells in reach" (
   // An edge that's very near the middle can pass it between two points.
   margin = if limit < 0.1 { 0.02 } else { 0.002 }
   for cell in cells[1..] {
-    expect cell == under_middle or nearest(edit tiling, plain, cell) <= limit + margin
+    expect cell == under_middle or cell_clearance(edit tiling, plain, cell) <= limit + margin
   }
 
   beyond = Set.of(cells.flat_map(cell => tiling.neighbors(cell))).difference(Set.of(cells))
-  for cell in beyond { expect nearest(edit tiling, plain, cell) > limit - 1e-9 }
+  for cell in beyond {
+    expect cell_clearance(edit tiling, plain, cell) > limit - 1e-9
+  }
 }
 
 test "with any offset, a fill's order doesn't depend on what's grown" (

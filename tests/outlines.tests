@@ -1,8 +1,10 @@
 import math { pi }
 import tilings { Outline, Point, Side, Tiling, View, origin }
-import ./pictures { any_cross, are_near, is_on_disk, leftness, lines, points }
-import ./places { gap, radius }
-import ./walks { wander }
+import ./helpers/formulas { gap, radius }
+import ./helpers/inputs { wander }
+import ./helpers/pictures {
+  any_cross, are_near, is_on_disk, leftness, lines, points, sample_outlines,
+}
 
 // This is positive for a shape that lies on the left of its borders.
 fn area(outline: Outline) -> F64 {
@@ -106,7 +108,7 @@ test "borders don't cross, however coarse or turned the picture" (turns: List<u8
   var tiling = Tiling(sides, meeting)
   rotation = F64(degrees).to_radians()
   view = View { center: wander(edit tiling, origin, turns.first_items(8)), rotation, segments }
-  outlines = tiling.outlines(view, if tiling.geometry() == :spherical { 99 } else { 1 })
+  outlines = sample_outlines(edit tiling, view)
   expect not outlines.any(outline => has_crossing(outline.borders))
 
   // Straight lines between an icosahedron's corners cross wherever the rim is. See NOTES.md.

@@ -1,11 +1,11 @@
 // The rules that a player would notice, across clicks, drags and fills.
 
 import tilings { Tiling, View, origin }
-import ./pictures { are_near, expect_clicks_are_seen, fit_together, is_on_disk, points }
-import ./places { at, distance, polar, shapes }
-import ./walks { Drag, Drags, drag_about, reach }
-
-const middle = at(0.0, 0.0)
+import ./helpers/formulas { at, distance, middle, polar }
+import ./helpers/inputs { Drag, Drags, drag_about, shapes, spot_limit }
+import ./helpers/pictures {
+  are_near, expect_clicks_are_seen, fit_together, is_on_disk, points, sample_outlines,
+}
 
 // A sphere is checked out to 0.02 from the rim. The others have only small cells out there.
 fn checked_radius(tiling: Tiling) -> F64 {
@@ -28,11 +28,10 @@ test "what I click is what I see, after any drags" (drags: Drags, last: Drag) {
 test "dragging back restores every point of the picture" (drag: Drag) {
   (sides, meeting) = each(shapes + [(3, 100)])
   var tiling = Tiling(sides, meeting)
-  (from, to) = (drag.from.within(reach(tiling)), drag.to.within(reach(tiling)))
+  (from, to) = (drag.from.within(spot_limit(tiling)), drag.to.within(spot_limit(tiling)))
   view = View { rotation: 1.0, segments: each(1, 8) }
   back = tiling.dragged(tiling.dragged(view, from, to), to, from)
-  depth = if tiling.geometry() == :spherical { 9 } else { 1 }
-  (before, after) = (tiling.outlines(view, depth), tiling.outlines(back, depth))
+  (before, after) = (sample_outlines(edit tiling, view), sample_outlines(edit tiling, back))
   expect are_near(before.flat_map(points), after.flat_map(points))
 }
 
@@ -60,7 +59,7 @@ test "each point of a dragged edge is as far from one cell's middle as the other
   (sides, meeting) = each(shapes + [(3, 100)])
   var tiling = Tiling(sides, meeting)
   view = drag_about(edit tiling, View { segments: each(1, 8) }, drags)
-  for outline in tiling.outlines(view, if tiling.geometry() == :spherical { 9 } else { 1 }) {
+  for outline in sample_outlines(edit tiling, view) {
     for edge, line in outline.edges {
       other = tiling.outline(view, tiling.neighbor(outline.cell, edge)).middle
       for point in line {

@@ -1,9 +1,9 @@
 // The plane's cells are squeezed so thin near the rim that a drag has a shorter reach there.
 
 import tilings { Tiling, View, origin }
-import ./places { Spot, Zoom, at, gap, magnified, polar, radius }
+import ./helpers/formulas { at, gap, magnified, middle, polar, radius }
+import ./helpers/inputs { Spot, Zoom }
 
-const middle = at(0.0, 0.0)
 const flat_shapes: List<(Int, Int)> = [(4, 4), (3, 6), (6, 3)]
 
 test "a drag that's out of reach in the plane changes nothing and grows nothing" {

@@ -1,7 +1,7 @@
 import math { tau }
 import tilings { Tiling, View, origin }
-import ./model { Model }
-import ./walks { wander }
+import ./helpers/model { Model }
+import ./helpers/inputs { wander }
 
 fn ring_sizes(sides: Int, meeting: Int, radius: Size) -> List<Int> {
   var tiling = Tiling(sides, meeting)

@@ -3,11 +3,9 @@
 
 import math { tau }
 import tilings { Point, Tiling, View }
-import ./pictures { is_on_disk, winding }
-import ./places { Zoom, at, gap, polar, radius, shapes }
-import ./walks { Drags, reach }
-
-const middle = at(0.0, 0.0)
+import ./helpers/formulas { at, gap, middle, polar, radius }
+import ./helpers/inputs { Drags, Zoom, shapes, spot_limit }
+import ./helpers/pictures { is_on_disk, winding }
 
 test "a drag that rounding takes over the rim returns a view" {
   var tiling = Tiling(8, 8)
@@ -39,7 +37,7 @@ test "a drag on any view returns one that can be clicked and drawn" (
   (sides, meeting) = each(shapes + more_shapes)
   var tiling = Tiling(sides, meeting)
   var view = View { offset: offset.point(), segments: 1, zoom: pick.factor() }
-  limit = reach(tiling, view.zoom)
+  limit = spot_limit(tiling, view.zoom)
 
   // The first drag pushes the offset straight at the rim.
   outward = (polar(0.9 * limit, tau * F64(offset.around) / 24.0), middle)

@@ -1,6 +1,6 @@
 import tilings { Cell, Route, Tiling, origin }
-import ./model { Model }
-import ./walks { wander }
+import ./helpers/model { Model }
+import ./helpers/inputs { wander }
 
 // Expects a route that really leads from one cell to the other, and returns its number of steps.
 fn steps_between(edit tiling: Tiling, from: Cell, to: Cell) -> Int {

@@ -18,7 +18,7 @@ fn describe(edit tiling: Tiling, cell: Cell) -> Text {
 }
 
 // Describes the cells nearest to the origin, up to a number of them.
-fn nearest(sides: Int, meeting: Int, count: Int) -> List<Text> {
+fn describe_first(sides: Int, meeting: Int, count: Int) -> List<Text> {
   var tiling = Tiling(sides, meeting), found: List<Cell> = [origin], lines = List<Text>()
   while lines.size < min(found.size, count) {
     cell = found[lines.size]
@@ -30,21 +30,22 @@ fn nearest(sides: Int, meeting: Int, count: Int) -> List<Text> {
 }
 
 test "every edge of every sphere leads where it always has" {
-  expect nearest(3, 3, 99) == ["origin: 0 1 2", "0: origin 2 1", "1: origin 0 2", "2: origin 1 0"]
-  expect nearest(4, 3, 99) == [
+  expect describe_first(3, 3, 99)
+    == ["origin: 0 1 2", "0: origin 2 1", "1: origin 0 2", "2: origin 1 0"]
+  expect describe_first(4, 3, 99) == [
     "origin: 0 1 2 3",
     "0: origin 3 02 1", "1: origin 0 02 2", "2: origin 1 02 3", "3: origin 2 02 0",
     "02: 0 3 2 1",
   ]
 
-  expect nearest(3, 4, 99) == [
+  expect describe_first(3, 4, 99) == [
     "origin: 0 1 2",
     "0: origin 01 11", "1: origin 11 21", "2: origin 21 01",
     "01: 0 2 012", "11: 1 0 012", "21: 2 1 012",
     "012: 01 21 11",
   ]
 
-  expect nearest(5, 3, 99) == [
+  expect describe_first(5, 3, 99) == [
     "origin: 0 1 2 3 4",
     "0: origin 4 02 12 1",
     "1: origin 0 12 22 2",
@@ -59,7 +60,7 @@ test "every edge of every sphere leads where it always has" {
     "023: 02 42 32 22 12",
   ]
 
-  expect nearest(3, 5, 99) == [
+  expect describe_first(3, 5, 99) == [
     "origin: 0 1 2",
     "0: origin 01 02",
     "1: origin 11 12",
@@ -85,7 +86,7 @@ test "every edge of every sphere leads where it always has" {
 
 // Sums up the 300 cells nearest to the origin, and the cells along a walk that goes much further.
 fn fingerprint(sides: Int, meeting: Int) -> Text {
-  var lines = nearest(sides, meeting, 300)
+  var lines = describe_first(sides, meeting, 300)
   var tiling = Tiling(sides, meeting), cell = origin, rng = random.new(1)
   for _ in 0..300 {
     cell = tiling.neighbor(cell, 1 + rng.below(sides - 1))

@@ -1,9 +1,9 @@
 // A zoom stretches and bends edges, so the points that they have may no longer be enough.
 
 import tilings { Point, Tiling, View }
-import ./pictures { expect_clicks_are_seen, fit_together }
-import ./places { Zoom, at, distance, gap, magnified, shapes }
-import ./walks { Drag, Drags, drag_about }
+import ./helpers/formulas { at, distance, gap, magnified }
+import ./helpers/inputs { Drag, Drags, Zoom, drag_about, shapes }
+import ./helpers/pictures { expect_clicks_are_seen, fit_together, sample_outlines }
 
 // The more cells meet at a corner, the longer their edges.
 const all_shapes: List<(Int, Int)> = shapes + [(3, 100), (5, 100)]
@@ -16,10 +16,6 @@ fn checked_radius(tiling: Tiling, zoom: F64) -> F64 {
     :flat => moved
     :hyperbolic => max(moved, 0.8)
   }
-}
-
-fn depth(tiling: Tiling) -> Size {
-  if tiling.geometry() == :spherical { 9 } else { 1 }
 }
 
 test "what I click is what I see, at any zoom" {
@@ -40,7 +36,7 @@ test "a zoom adds no points to edges that don't need them" {
   (sides, meeting) = each(shapes.filter(shape => shape != (3, 20)))
   var tiling = Tiling(sides, meeting)
   view = View { rotation: 1.0, segments: each(8, 16), zoom: each(0.25, 0.5, 2.0, 10.0) }
-  for outline in tiling.outlines(view, depth(tiling)) {
+  for outline in sample_outlines(edit tiling, view) {
     expect outline.edges.all(line => line.size == view.segments + 1)
   }
 }
@@ -61,10 +57,10 @@ test "a zoomed edge keeps its points, and any new ones are on it" (drags: Drags,
   (sides, meeting) = each(all_shapes)
   var tiling = Tiling(sides, meeting)
   (plain, zoom) = (drag_about(edit tiling, View { rotation: 1.0 }, drags), pick.factor())
-  zoomed = tiling.outlines(View { ..plain, zoom }, depth(tiling))
+  zoomed = sample_outlines(edit tiling, View { ..plain, zoom })
   expect fit_together(edit tiling, zoomed)
 
-  for i, outline in tiling.outlines(plain, depth(tiling)) {
+  for i, outline in sample_outlines(edit tiling, plain) {
     for edge, line in zoomed[i].edges {
       expect passes_through(line, outline.edges[edge].map(point => magnified(point, zoom)))
 

@@ -1,17 +1,10 @@
 import tilings { Cell, InvalidRadius, Outline, Point, Tiling, View, origin }
-import ./pictures { are_near, fit_together, points }
-import ./places { Spot, Zoom, at, distance, gap, magnified, off_board, polar, radius, shapes }
-import ./walks { Drag, Drags, drag_about, reach, wander }
-
-// The ticket's coordinates are rounded to six places.
-fn shows(edit tiling: Tiling, view: View, address: [Int], x: F64, y: F64) -> Bool {
-  cell = tiling.cell_at(address) else return false
-  gap(tiling.outline(view, cell).middle, at(x, y)) < 1e-6
+import ./helpers/formulas { at, distance, gap, magnified, middle, polar, radius }
+import ./helpers/inputs {
+  Drag, Drags, Spot, Zoom, drag_about, off_board, shapes, spot_limit, wander,
 }
-
-fn clicked(edit tiling: Tiling, view: View, x: F64, y: F64) -> List<Int>? {
-  cell = try tiling.cell_under(view, at(x, y))
-  tiling.address(cell)
+import ./helpers/pictures {
+  are_near, clicked, fit_together, middle_of, points, sample_outlines, shows,
 }
 
 test "closer among heptagons" {
@@ -77,7 +70,7 @@ test "the board ends at 0.995 in the zoomed picture" {
   expect tiling.size() == 1
   for point in [at(0.994, 0.0), at(0.995, 0.0)] {
     expect tiling.cell_under(view, point) is not none
-    after = tiling.dragged(view, point, at(0.0, 0.0))
+    after = tiling.dragged(view, point, middle)
 
     // A drag in the plane only reaches this far when it's zoomed well in.
     if tiling.geometry() == :flat and view.zoom < 10.0 {
@@ -98,8 +91,7 @@ test "each point of an outline moves with its place" (drags: Drags, pick: Zoom) 
   var tiling = Tiling(sides, meeting)
   plain = drag_about(edit tiling, View { rotation: 1.0, segments: each(1, 7) }, drags)
   view = View { ..plain, zoom: pick.factor() }
-  depth = if tiling.geometry() == :spherical { 9 } else { 1 }
-  (before, after) = (tiling.outlines(plain, depth), tiling.outlines(view, depth))
+  (before, after) = (sample_outlines(edit tiling, plain), sample_outlines(edit tiling, view))
   expect before.size == after.size and fit_together(edit tiling, after)
   for i, outline in before { expect has_moved(outline, after[i], view.zoom) }
 
@@ -120,7 +112,7 @@ test "a click on a place gives the same cell at any zoom" (drags: Drags, spot: S
   var tiling = Tiling(sides, meeting)
   plain = drag_about(edit tiling, View { rotation: 1.0, segments: 1 }, drags)
   zoom = pick.factor()
-  point = spot.within(reach(tiling, zoom))
+  point = spot.within(spot_limit(tiling, zoom))
   cell = try tiling.cell_under(View { ..plain, zoom }, point)
 
   // On an edge, two middles are equally near, and either cell will do.
@@ -133,8 +125,8 @@ test "a click on a place gives the same cell at any zoom" (drags: Drags, spot: S
 fn distances(edit tiling: Tiling, view: View, cell: Cell, point: Point) -> List<F64> {
   undo = 1.0 / view.zoom
   ([cell] + tiling.neighbors(cell)).map(other => {
-    middle = tiling.outline(view, other).middle
-    distance(tiling.geometry(), magnified(point, undo), magnified(middle, undo))
+    drawn = middle_of(edit tiling, view, other)
+    distance(tiling.geometry(), magnified(point, undo), magnified(drawn, undo))
   })
 }
 
@@ -146,7 +138,8 @@ test "at any zoom, a drag leaves its place under the pointer" (
   (sides, meeting) = each(shapes)
   var tiling = Tiling(sides, meeting)
   zoom = pick.factor()
-  (from, to) = (last.from.within(reach(tiling, zoom)), last.to.within(reach(tiling, zoom)))
+  (from, to) =
+    (last.from.within(spot_limit(tiling, zoom)), last.to.within(spot_limit(tiling, zoom)))
   before = drag_about(edit tiling, View { rotation: 1.0, segments: 1, zoom }, drags)
   after = tiling.dragged(before, from, to)
   expect after.zoom == zoom
@@ -159,9 +152,8 @@ test "at any zoom, a drag leaves its place under the pointer" (
 fn expect_drag_is_undone(edit tiling: Tiling, zoom: F64, from: Point, to: Point) {
   view = View { rotation: 1.0, zoom }
   back = tiling.dragged(tiling.dragged(view, from, to), to, from)
-  depth = if tiling.geometry() == :spherical { 9 } else { 1 }
-  before = tiling.outlines(view, depth).flat_map(points)
-  after = tiling.outlines(back, depth).flat_map(points)
+  before = sample_outlines(edit tiling, view).flat_map(points)
+  after = sample_outlines(edit tiling, back).flat_map(points)
   expect before.size == after.size
 
   // The further a drag goes, the more it magnifies the rounding of the view that it returns.
@@ -173,7 +165,7 @@ fn expect_drag_is_undone(edit tiling: Tiling, zoom: F64, from: Point, to: Point)
 test "at any zoom, dragging back restores every point of the picture" (drag: Drag, pick: Zoom) {
   (sides, meeting) = each(shapes + [(3, 100)])
   var tiling = Tiling(sides, meeting)
-  limit = reach(tiling, pick.factor())
+  limit = spot_limit(tiling, pick.factor())
   expect_drag_is_undone(edit tiling, pick.factor(), drag.from.within(limit), drag.to.within(limit))
 }
 

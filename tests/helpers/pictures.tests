@@ -1,8 +1,29 @@
-// Helpers for looking at outlines.
+// Helpers that look at what a view draws.
 
 import math { tau }
 import tilings { Cell, Outline, Point, Side, Tiling, View }
-import ./places { at, gap, polar, radius }
+import ./formulas { at, gap, polar, radius }
+
+pub fn middle_of(edit tiling: Tiling, view: View, cell: Cell) -> Point {
+  tiling.outline(view, cell).middle
+}
+
+// Whether the middle of the cell at an address is drawn at a point, to six places.
+pub fn shows(edit tiling: Tiling, view: View, address: [Int], x: F64, y: F64) -> Bool {
+  cell = tiling.cell_at(address) else return false
+  gap(middle_of(edit tiling, view, cell), at(x, y)) < 1e-6
+}
+
+// Returns the address of the cell that a click gives.
+pub fn clicked(edit tiling: Tiling, view: View, x: F64, y: F64) -> List<Int>? {
+  cell = try tiling.cell_under(view, at(x, y))
+  tiling.address(cell)
+}
+
+// Draws the whole of a sphere, or else the center and its neighbors.
+pub fn sample_outlines(edit tiling: Tiling, view: View) -> List<Outline> {
+  tiling.outlines(view, if tiling.geometry() == :spherical { 9 } else { 1 })
+}
 
 pub fn points(outline: Outline) -> List<Point> {
   (outline.edges + outline.borders).flat_map(line => line) + [outline.middle]
@@ -51,7 +72,7 @@ pub fn fit_together(edit tiling: Tiling, outlines: [Outline]) -> Bool {
 }
 
 // Returns how near a finely drawn cell's edges come to the middle. It's a little too much.
-pub fn nearest(edit tiling: Tiling, view: View, cell: Cell) -> F64 {
+pub fn cell_clearance(edit tiling: Tiling, view: View, cell: Cell) -> F64 {
   edges = tiling.outline(View { ..view, segments: 100 }, cell).edges
   edges.flat_map(line => line.map(radius)).min_by(away => away) else panic("a cell has edges")
 }
