@@ -1,10 +1,10 @@
-import tilings { Cell, InvalidRadius, Outline, Point, Tiling, View, origin }
+import tilings { Cell, Point, Tiling, View, origin }
 import ./helpers/formulas { at, distance, gap, magnified, middle, polar, radius }
 import ./helpers/inputs {
   Drag, Drags, Spot, Zoom, drag_about, off_board, shapes, spot_limit, wander,
 }
 import ./helpers/pictures {
-  are_near, clicked, fit_together, middle_of, points, sample_outlines, shows,
+  are_near, clicked, fit_together, has_moved, middle_of, points, sample_outlines, shows,
 }
 
 test "closer among heptagons" {
@@ -15,14 +15,6 @@ test "closer among heptagons" {
   expect clicked(edit tiling, view, 0.46, 0.0) == []
   expect clicked(edit tiling, view, 0.47, 0.0) == [0]
   expect shows(edit tiling, View { zoom: 0.5 }, [0], 0.292750, 0.0)
-}
-
-test "zoomed fills of heptagons" {
-  var tiling = Tiling(7, 3)
-  (zoom, count) = each((0.25, 435), (0.5, 204), (1.0, 85), (2.0, 43))
-  fill = tiling.outlines_within(View { zoom }, 0.9)
-  expect fill.size == count and fill[0].cell == origin
-  expect tiling.outlines_within(View { zoom }, 1.0) fails InvalidRadius { .. }
 }
 
 test "a zoomed drag among heptagons, and then a new zoom or a pan" {
@@ -79,11 +71,6 @@ test "the board ends at 0.995 in the zoomed picture" {
       expect after.center == tiling.cell_under(view, point)
     }
   }
-}
-
-fn has_moved(plain: Outline, zoomed: Outline, zoom: F64) -> Bool {
-  plain.cell == zoomed.cell
-    and are_near(points(plain).map(point => magnified(point, zoom)), points(zoomed))
 }
 
 test "each point of an outline moves with its place" (drags: Drags, pick: Zoom) {
@@ -179,23 +166,4 @@ test "a drag from rim to rim keeps hold of its cell and can be undone, at both l
     expect tiling.cell_under(tiling.dragged(view, from, to), to) == held
     expect_drag_is_undone(edit tiling, view.zoom, from, to)
   }
-}
-
-test "a zoomed fill is a plain fill seen through the lens" (drags: Drags, size: u8, pick: Zoom) {
-  (sides, meeting) = each(shapes)
-  var tiling = Tiling(sides, meeting)
-  plain = drag_about(edit tiling, View { rotation: 1.0, segments: 1 }, drags)
-  (limit, zoom) = (0.8 * F64(size) / 255.0, pick.factor())
-  before = tiling.outlines_within(plain, limit)
-  after = tiling.outlines_within(View { ..plain, zoom }, magnified(at(limit, 0.0), zoom).x)
-  expect before.size == after.size
-  for i, outline in before { expect has_moved(outline, after[i], zoom) }
-}
-
-test "a zoomed fill has the cells that just touch it, and takes any radius from 0 to under 1" {
-  var cube = Tiling(4, 3)
-  view = View { rotation: each(0.0, 1.0, 2.0), zoom: each(0.25, 0.7, 3.0, 10.0) }
-  touching = magnified(at(0.25, 0.0), view.zoom).x
-  limits = [0.0, touching - 1e-9, touching, 1.0.nextafter(0.0)]
-  expect limits.map(limit => cube.outlines_within(view, limit).size) == [1, 1, 5, 6]
 }

@@ -23,6 +23,9 @@ pub const shapes: List<(Int, Int)> = [
   (20, 3),
 ]
 
+// These are tried with offsets that are within rounding of the rim.
+pub const rim_shapes: List<(Int, Int)> = shapes + [(6, 4), (8, 3), (100, 100), (3, 100)]
+
 pub const off_board: List<Point> = [
   at(0.996, 0.0),
   at(0.0, -(0.995.nextafter(1.0))),
@@ -37,6 +40,14 @@ pub data Spot { out: u8, around: u8 }
 
 pub fn Spot.within(self, limit: F64) -> Point {
   polar(limit * F64(@out) / 256.0, tau * F64(@around) / 240.0)
+}
+
+// A generated offset, from 0 to as near the rim as a view allows. It's often along an axis or a row
+// of cells, where rounding is the same at every step.
+pub data Offset { depth: u8, around: u8 }
+
+pub fn Offset.point(self) -> Point {
+  polar(1.0 - 0.5.powi(52 - Int(@depth) % 53), tau * F64(@around) / 24.0)
 }
 
 // A generated zoom. Both limits come up often.

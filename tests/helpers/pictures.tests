@@ -2,7 +2,7 @@
 
 import math { tau }
 import tilings { Cell, Outline, Point, Side, Tiling, View }
-import ./formulas { at, gap, polar, radius }
+import ./formulas { at, gap, magnified, polar, radius }
 
 pub fn middle_of(edit tiling: Tiling, view: View, cell: Cell) -> Point {
   tiling.outline(view, cell).middle
@@ -37,6 +37,12 @@ pub fn are_near(a: [Point], b: [Point]) -> Bool {
   a.size == b.size and List.filled_by(a.size, i => gap(a[i], b[i])).all(error => error < 1e-9)
 }
 
+// Whether a zoomed outline has just the points of a plain one, each moved with its place.
+pub fn has_moved(plain: Outline, zoomed: Outline, zoom: F64) -> Bool {
+  plain.cell == zoomed.cell
+    and are_near(points(plain).map(point => magnified(point, zoom)), points(zoomed))
+}
+
 // This is positive if the point is on the left of the line from a to b.
 pub fn leftness(a: Point, b: Point, point: Point) -> F64 {
   (b.x - a.x) * (point.y - a.y) - (b.y - a.y) * (point.x - a.x)
@@ -69,12 +75,6 @@ pub fn fit_together(edit tiling: Tiling, outlines: [Outline]) -> Bool {
   }
 
   outlines.all(is_on_disk)
-}
-
-// Returns how near a finely drawn cell's edges come to the middle. It's a little too much.
-pub fn cell_clearance(edit tiling: Tiling, view: View, cell: Cell) -> F64 {
-  edges = tiling.outline(View { ..view, segments: 100 }, cell).edges
-  edges.flat_map(line => line.map(radius)).min_by(away => away) else panic("a cell has edges")
 }
 
 // Counts how many times the borders go counterclockwise around a point.
