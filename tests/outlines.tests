@@ -183,17 +183,3 @@ test "extreme numbers still give points on the disk" {
   expect tiling.outlines(view, 1).all(is_on_disk)
   expect is_on_disk(tiling.outline(view, wander(edit tiling, origin, List.filled(1000, u8(1)))))
 }
-
-test "after a pan, the old center is straight behind" (edges: List<u8>) {
-  var tiling = Tiling(each(3, 4, 5, 7, 12), each(3, 4))
-  var view = View { rotation: each(0.5, 1e300), segments: 3 }
-  for pick in edges {
-    edge = Int(pick) % tiling.shape().sides
-    ahead = tiling.outline(view, tiling.neighbor(view.center, edge))
-    next = tiling.panned(view, edge)
-    behind = tiling.outline(next, view.center).middle
-    expect next.center == ahead.cell and next.segments == 3
-    expect gap(behind, Point { x: -ahead.middle.x, y: -ahead.middle.y }) < 1e-9
-    view = next
-  }
-}

@@ -2,7 +2,7 @@
 
 import math { tau }
 import tilings { Cell, Outline, Point, Side, Tiling, View }
-import ./formulas { at, gap, magnified, polar, radius }
+import ./formulas { at, distance, gap, magnified, polar, radius }
 
 pub fn middle_of(edit tiling: Tiling, view: View, cell: Cell) -> Point {
   tiling.outline(view, cell).middle
@@ -18,6 +18,24 @@ pub fn shows(edit tiling: Tiling, view: View, address: [Int], x: F64, y: F64) ->
 pub fn clicked(edit tiling: Tiling, view: View, x: F64, y: F64) -> List<Int>? {
   cell = try tiling.cell_under(view, at(x, y))
   tiling.address(cell)
+}
+
+// Returns the true distances from the place that's drawn at a point to the middles of a cell and of
+// its neighbors. No other place has the same ones.
+pub fn distances(edit tiling: Tiling, view: View, cell: Cell, point: Point) -> List<F64> {
+  undo = 1.0 / view.zoom
+  ([cell] + tiling.neighbors(cell)).map(other => {
+    drawn = middle_of(edit tiling, view, other)
+    distance(tiling.geometry(), magnified(point, undo), magnified(drawn, undo))
+  })
+}
+
+// Whether two views draw a cell's neighbors in the same places.
+pub fn are_alike(edit tiling: Tiling, a: View, b: View, cell: Cell) -> Bool {
+  tiling.neighbors(cell).all(neighbor => {
+    (one, other) = (middle_of(edit tiling, a, neighbor), middle_of(edit tiling, b, neighbor))
+    distance(tiling.geometry(), one, other) < 1e-7
+  })
 }
 
 // Draws the whole of a sphere, or else the center and its neighbors.
