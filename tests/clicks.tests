@@ -1,7 +1,11 @@
+// Which cell a click gives, and that it's the one that's drawn there.
+
 import tilings { Point, Side, Tiling, View, origin }
-import ./helpers/formulas { at, distance, radius }
-import ./helpers/inputs { Drags, Spot, drag_about, off_board, shapes, spot_limit, wander }
-import ./helpers/pictures { clicked }
+import ./helpers/formulas { at, distance, magnified, radius }
+import ./helpers/inputs {
+  Drag, Drags, Spot, Zoom, drag_about, off_board, shapes, spot_limit, wander, zoom_shapes,
+}
+import ./helpers/pictures { clicked, distances, expect_clicks_are_seen }
 
 test "a click among heptagons goes by the true edges, whatever the segments" {
   cases: List<(F64, F64, List<Int>)> = [
@@ -60,4 +64,63 @@ test "a click on an edge or at a corner gives a cell that touches it" {
       expect at_corner.has(try tiling.cell_under(view, line[2]))
     }
   }
+}
+
+test "a click on a place gives the same cell at any zoom" (drags: Drags, spot: Spot, pick: Zoom) {
+  (sides, meeting) = each(shapes)
+  var tiling = Tiling(sides, meeting)
+  plain = drag_about(edit tiling, View { rotation: 1.0, segments: 1 }, drags)
+  zoom = pick.factor()
+  point = spot.within(spot_limit(tiling, zoom))
+  cell = try tiling.cell_under(View { ..plain, zoom }, point)
+
+  // On an edge, two middles are equally near, and either cell will do.
+  away = distances(edit tiling, plain, cell, magnified(point, 1.0 / zoom))
+  expect away.all(other => away[0] <= other + 1e-7)
+}
+
+// A sphere is checked out to 0.02 from the rim. The others have only small cells out there.
+fn checked_radius(tiling: Tiling) -> F64 {
+  if tiling.geometry() == :spherical { 0.98 } else { 0.7 }
+}
+
+test "what I click is what I see" {
+  (sides, meeting) = each(shapes + [(3, 100), (4, 100)])
+  var tiling = Tiling(sides, meeting)
+  expect_clicks_are_seen(edit tiling, View { rotation: 1.0 }, checked_radius(tiling))
+}
+
+test "what I click is what I see, after any drags" (drags: Drags, last: Drag) {
+  (sides, meeting) = each(shapes + [(3, 100)])
+  var tiling = Tiling(sides, meeting)
+  view = drag_about(edit tiling, View {}, drags + [last])
+  expect_clicks_are_seen(edit tiling, view, checked_radius(tiling))
+}
+
+// Beyond this, the cells are small or the rim is within 0.02.
+fn zoomed_checked_radius(tiling: Tiling, zoom: F64) -> F64 {
+  moved = magnified(at(0.7, 0.0), zoom).x
+  match tiling.geometry() {
+    :spherical => 0.98
+    :flat => moved
+    :hyperbolic => max(moved, 0.8)
+  }
+}
+
+test "what I click is what I see, at any zoom" {
+  (sides, meeting) = each(zoom_shapes)
+  var tiling = Tiling(sides, meeting)
+  zoom = each(0.25, 0.5, 2.0, 5.0, 10.0)
+  expect_clicks_are_seen(
+    edit tiling,
+    View { rotation: 1.0, zoom },
+    zoomed_checked_radius(tiling, zoom),
+  )
+}
+
+test "what I click is what I see, after a zoomed drag" (shape: u8, drag: Drag, pick: Zoom) {
+  (sides, meeting) = zoom_shapes[Int(shape) % zoom_shapes.size]
+  var tiling = Tiling(sides, meeting)
+  view = drag_about(edit tiling, View { zoom: pick.factor() }, [drag])
+  expect_clicks_are_seen(edit tiling, view, zoomed_checked_radius(tiling, view.zoom))
 }

@@ -1,13 +1,75 @@
-// A drag can put a sphere's far point anywhere.
+// The cells around a sphere's far point, which is spread over the whole rim.
 
+import math { pi }
 import tilings { Point, Tiling, View, origin }
 import ./helpers/formulas { at, gap, middle, polar, radius }
-import ./helpers/inputs { Drag, Drags, drag_about }
+import ./helpers/inputs { Drag, Drags, drag_about, wander }
 import ./helpers/pictures {
-  any_cross, expect_clicks_are_seen, fit_together, is_only_in, leftness, lines, winding,
+  along_edges, any_cross, expect_clicks_are_seen, fit_together, is_on_rim, is_only_in, leftness,
+  lines, points, winding,
 }
 
 const spheres: List<(Int, Int)> = [(3, 3), (4, 3), (3, 4), (5, 3), (3, 5)]
+
+test "the far cell of a sphere is the band between its edges and the rim" (turns: List<u8>) {
+  (sides, meeting) = each((4, 3), (3, 4), (5, 3), (3, 5))
+  var tiling = Tiling(sides, meeting)
+  view = View { center: wander(edit tiling, origin, turns), rotation: 1.0, segments: 3 }
+  outlines = tiling.outlines(view, 99)
+  expect outlines.count(outline => points(outline).any(is_on_rim)) == 1
+
+  far = try outlines.last()
+  expect far.middle == Point { x: 1.0, y: 0.0 } and far.borders.size == 2
+  expect far.borders[0] == along_edges(far) and far.borders[1].all(is_on_rim)
+}
+
+test "the far cell's rim goes around its edges, even in a coarse picture that's turned" {
+  (meeting, segments) = each((4, 1), (5, 1), (5, 2))
+  var tiling = Tiling(3, meeting)
+  far = try tiling.outlines(View { rotation: 0.5, segments }, 99).last()
+  for (a, b) in lines(far.borders[1]) {
+    expect far.borders[0].all(point => leftness(a, b, point) > 0.0)
+  }
+}
+
+test "three cells of a tetrahedron each border a third of the rim" (turns: List<u8>) {
+  var tiling = Tiling(3, 3)
+  view = View { center: wander(edit tiling, origin, turns), rotation: 1.0, segments: 4 }
+  for outline in tiling.outlines(view, 1)[1..] {
+    [border] = outline.borders else panic("only a far cell has two borders")
+    expect border.filter(point => not is_on_rim(point))
+      == along_edges(outline).filter(point => not is_on_rim(point))
+
+    // Four segments make a third of the rim, so each is the chord of a twelfth.
+    rim = border.filter(is_on_rim)
+    chords = List.filled_by(rim.size, i => gap(rim[i], rim[(i + 1) % rim.size]))
+    expect rim.size == 5
+      and chords.count(chord => chord.is_near(2.0 * (pi / 12.0).sin(), 1e-9)) == 4
+  }
+}
+
+test "however finely a tetrahedron is drawn, only its far corner is on the rim" {
+  var tiling = Tiling(3, 3)
+  for outline in tiling.outlines(View { segments: 5000 }, 1)[1..] {
+    expect outline.edges.sum(line => line.count(is_on_rim)) == 2
+  }
+}
+
+test "a far cell's rim keeps its points and goes around its edges, however near a zoom takes them" {
+  (sides, meeting) = each(spheres[1..])
+  var sphere = Tiling(sides, meeting)
+  plain = View { rotation: each(0.0, 0.5), segments: each(1..=9) }
+  far = try sphere.outlines(View { ..plain, zoom: each(0.25, 2.0, 5.0, 10.0) }, 9).last()
+  for (a, b) in lines(far.borders[1]) {
+    expect far.borders[0].all(point => leftness(a, b, point) > 0.0)
+  }
+
+  rim = sphere.outline(plain, far.cell).borders[1]
+  expect rim.all(was => far.borders[1].any(point => gap(point, was) < 1e-9))
+  if plain.segments >= 8 { expect far.borders[1].size == rim.size }
+}
+
+// A drag can put the far point anywhere.
 
 test "the far side of a cube, with the far point on an edge or near it" {
   var cube = Tiling(4, 3)
@@ -58,8 +120,8 @@ fn line_clearance(a: Point, b: Point) -> F64 {
 
 // Checks what has to hold of a whole sphere, however few its segments.
 fn expect_whole(edit sphere: Tiling, view: View) {
-  // A view with no offset gets no extra points, so a coarse one isn't whole. outlines.tests says
-  // what holds of it.
+  // With no offset, edges get no extra points, so a coarse picture isn't whole. The tests above and
+  // outlines.tests say what holds of it.
   if view.offset == middle and view.segments < 8 { return }
 
   outlines = sphere.outlines(view, 9)
@@ -126,18 +188,4 @@ test "a zoomed sphere fits together with its far point at or near a middle, a co
 
   expect fit_together(edit sphere, sphere.outlines(view, 9))
   if view.segments == 8 { expect_clicks_are_seen(edit sphere, view, 0.98) }
-}
-
-test "a far cell's rim keeps its points and goes around its edges, however near a zoom takes them" {
-  (sides, meeting) = each(spheres[1..])
-  var sphere = Tiling(sides, meeting)
-  plain = View { rotation: each(0.0, 0.5), segments: each(1..=9) }
-  far = try sphere.outlines(View { ..plain, zoom: each(0.25, 2.0, 5.0, 10.0) }, 9).last()
-  for (a, b) in lines(far.borders[1]) {
-    expect far.borders[0].all(point => leftness(a, b, point) > 0.0)
-  }
-
-  rim = sphere.outline(plain, far.cell).borders[1]
-  expect rim.all(was => far.borders[1].any(point => gap(point, was) < 1e-9))
-  if plain.segments >= 8 { expect far.borders[1].size == rim.size }
 }

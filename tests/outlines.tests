@@ -1,9 +1,12 @@
+// Where outlines are drawn, and how they fit together, with no drag or zoom.
+
 import math { pi }
 import tilings { Outline, Point, Side, Tiling, View, origin }
 import ./helpers/formulas { gap, radius }
 import ./helpers/inputs { wander }
 import ./helpers/pictures {
-  any_cross, are_near, is_on_disk, leftness, lines, points, sample_outlines,
+  along_edges, any_cross, are_near, fit_together, is_on_disk, is_on_rim, lines, points,
+  sample_outlines,
 }
 
 // This is positive for a shape that lies on the left of its borders.
@@ -24,16 +27,7 @@ test "outlines lie on the disk, and meet their neighbors' along each edge" (turn
   view = View { center: wander(edit tiling, origin, turns), rotation: 1.0, segments: 3 }
   outlines = tiling.outlines(view, 3)
   expect outlines.map(drawn => drawn.cell) == tiling.rings(view.center, 3).flat_map(ring => ring)
-
-  by_cell = Map.of(outlines, outline => (outline.cell, outline))
-  for outline in outlines {
-    expect is_on_disk(outline)
-    for edge, line in outline.edges {
-      twin = tiling.cross(Side { cell: outline.cell, edge })
-      other = by_cell.get(twin.cell) else continue
-      expect are_near(line, other.edges[twin.edge].reversed())
-    }
-  }
+  expect fit_together(edit tiling, outlines)
 }
 
 test "the center is in the middle, with its edges counterclockwise from the view's rotation" {
@@ -57,13 +51,6 @@ test "a sphere's outlines cover the disk just once" (turns: List<u8>) {
   expect math.sum(outlines.map(area)).is_near(pi, 0.001)
 }
 
-// Each edge's last point is left out, since the next edge starts there.
-fn along_edges(outline: Outline) -> List<Point> {
-  outline.edges.flat_map(line => line[..line.size - 1])
-}
-
-fn is_on_rim(point: Point) -> Bool { radius(point).is_near(1.0, 1e-12) }
-
 test "a border goes through each point of the edges, which join end to end" (turns: List<u8>) {
   (sides, segments) = (each(3, 4, 5, 6, 7, 12), each(1, 2, 5))
   var tiling = Tiling(sides, each(3..=7))
@@ -71,33 +58,12 @@ test "a border goes through each point of the edges, which join end to end" (tur
   for outline in tiling.outlines(view, 2) {
     expect outline.edges.size == sides and outline.edges.all(line => line.size == segments + 1)
 
-    // The next two tests are about the cells that reach the rim.
+    // far_side.tests covers the cells that reach the rim.
     if points(outline).any(is_on_rim) { continue }
     expect outline.borders == [along_edges(outline)]
     for edge, line in outline.edges {
       expect gap(line[segments], outline.edges[(edge + 1) % sides][0]) < 1e-9
     }
-  }
-}
-
-test "the far cell of a sphere is the band between its edges and the rim" (turns: List<u8>) {
-  (sides, meeting) = each((4, 3), (3, 4), (5, 3), (3, 5))
-  var tiling = Tiling(sides, meeting)
-  view = View { center: wander(edit tiling, origin, turns), rotation: 1.0, segments: 3 }
-  outlines = tiling.outlines(view, 99)
-  expect outlines.count(outline => points(outline).any(is_on_rim)) == 1
-
-  far = try outlines.last()
-  expect far.middle == Point { x: 1.0, y: 0.0 } and far.borders.size == 2
-  expect far.borders[0] == along_edges(far) and far.borders[1].all(is_on_rim)
-}
-
-test "the far cell's rim goes around its edges, even in a coarse picture that's turned" {
-  (meeting, segments) = each((4, 1), (5, 1), (5, 2))
-  var tiling = Tiling(3, meeting)
-  far = try tiling.outlines(View { rotation: 0.5, segments }, 99).last()
-  for (a, b) in lines(far.borders[1]) {
-    expect far.borders[0].all(point => leftness(a, b, point) > 0.0)
   }
 }
 
@@ -114,29 +80,6 @@ test "borders don't cross, however coarse or turned the picture" (turns: List<u8
   // Straight lines between an icosahedron's corners cross wherever the rim is. See NOTES.md.
   expect has_crossing(outlines.flat_map(outline => outline.borders))
     == ((sides, meeting, segments) == (3, 5, 1))
-}
-
-test "three cells of a tetrahedron each border a third of the rim" (turns: List<u8>) {
-  var tiling = Tiling(3, 3)
-  view = View { center: wander(edit tiling, origin, turns), rotation: 1.0, segments: 4 }
-  for outline in tiling.outlines(view, 1)[1..] {
-    [border] = outline.borders else panic("only a far cell has two borders")
-    expect border.filter(point => not is_on_rim(point))
-      == along_edges(outline).filter(point => not is_on_rim(point))
-
-    // Four segments make a third of the rim, so each is the chord of a twelfth.
-    rim = border.filter(is_on_rim)
-    chords = List.filled_by(rim.size, i => gap(rim[i], rim[(i + 1) % rim.size]))
-    expect rim.size == 5
-      and chords.count(chord => chord.is_near(2.0 * (pi / 12.0).sin(), 1e-9)) == 4
-  }
-}
-
-test "however finely a tetrahedron is drawn, only its far corner is on the rim" {
-  var tiling = Tiling(3, 3)
-  for outline in tiling.outlines(View { segments: 5000 }, 1)[1..] {
-    expect outline.edges.sum(line => line.count(is_on_rim)) == 2
-  }
 }
 
 test "one cell's outline is the same as it is among the others" (turns: List<u8>) {

@@ -1,8 +1,11 @@
+// A zoom is a lens over the picture. clicks.tests, drags.tests, fills.tests and edge_points.tests
+// try their own rules at any zoom.
+
 import tilings { Tiling, View, origin }
-import ./helpers/formulas { at, gap, magnified }
-import ./helpers/inputs { Drags, Spot, Zoom, drag_about, shapes, spot_limit, wander }
+import ./helpers/formulas { at, gap }
+import ./helpers/inputs { Drags, Zoom, drag_about, shapes, wander }
 import ./helpers/pictures {
-  are_near, clicked, distances, fit_together, has_moved, points, sample_outlines, shows,
+  are_near, clicked, fit_together, has_moved, points, sample_outlines, shows,
 }
 
 test "closer among heptagons" {
@@ -52,17 +55,4 @@ test "a speck that's within rounding of the rim stays where it is" (pick: Zoom, 
   view = View { rotation: F64(degrees).to_radians() }
   zoomed = tiling.outline(View { ..view, zoom: pick.factor() }, far)
   expect are_near(points(zoomed), points(tiling.outline(view, far)))
-}
-
-test "a click on a place gives the same cell at any zoom" (drags: Drags, spot: Spot, pick: Zoom) {
-  (sides, meeting) = each(shapes)
-  var tiling = Tiling(sides, meeting)
-  plain = drag_about(edit tiling, View { rotation: 1.0, segments: 1 }, drags)
-  zoom = pick.factor()
-  point = spot.within(spot_limit(tiling, zoom))
-  cell = try tiling.cell_under(View { ..plain, zoom }, point)
-
-  // On an edge, two middles are equally near, and either cell will do.
-  away = distances(edit tiling, plain, cell, magnified(point, 1.0 / zoom))
-  expect away.all(other => away[0] <= other + 1e-7)
 }

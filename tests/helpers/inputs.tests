@@ -23,6 +23,9 @@ pub const shapes: List<(Int, Int)> = [
   (20, 3),
 ]
 
+// A zoom bends long edges most, and the more cells meet at a corner, the longer their edges.
+pub const zoom_shapes: List<(Int, Int)> = shapes + [(3, 100), (5, 100)]
+
 // These are tried with offsets that are within rounding of the rim.
 pub const rim_shapes: List<(Int, Int)> = shapes + [(6, 4), (8, 3), (100, 100), (3, 100)]
 

@@ -51,6 +51,13 @@ pub fn is_on_disk(outline: Outline) -> Bool {
   points(outline).all(point => radius(point) < 1.0 + 1e-12)
 }
 
+pub fn is_on_rim(point: Point) -> Bool { radius(point).is_near(1.0, 1e-12) }
+
+// Each edge's last point is left out, since the next edge starts there.
+pub fn along_edges(outline: Outline) -> List<Point> {
+  outline.edges.flat_map(line => line[..line.size - 1])
+}
+
 pub fn are_near(a: [Point], b: [Point]) -> Bool {
   a.size == b.size and List.filled_by(a.size, i => gap(a[i], b[i])).all(error => error < 1e-9)
 }

@@ -1,35 +1,33 @@
-// A zoom stretches and bends edges, so the points that they have may no longer be enough.
+// Which points an edge gets in a dragged or zoomed view. Both stretch and bend edges, so the points
+// that the segments call for may not be enough.
 
 import tilings { Point, Tiling, View }
-import ./helpers/formulas { at, distance, gap, magnified }
-import ./helpers/inputs { Drag, Drags, Zoom, drag_about, shapes }
-import ./helpers/pictures { expect_clicks_are_seen, fit_together, sample_outlines }
+import ./helpers/formulas { at, distance, gap, magnified, middle }
+import ./helpers/inputs { Drags, Zoom, drag_about, shapes, zoom_shapes }
+import ./helpers/pictures { fit_together, sample_outlines }
 
-// The more cells meet at a corner, the longer their edges.
-const all_shapes: List<(Int, Int)> = shapes + [(3, 100), (5, 100)]
-
-// Beyond this, the cells are small or the rim is within 0.02.
-fn checked_radius(tiling: Tiling, zoom: F64) -> F64 {
-  moved = magnified(at(0.7, 0.0), zoom).x
-  match tiling.geometry() {
-    :spherical => 0.98
-    :flat => moved
-    :hyperbolic => max(moved, 0.8)
+test "a dragged view has plain polygons if it asks for them, away from a sphere's far half" {
+  (sides, meeting) = each(shapes)
+  var tiling = Tiling(sides, meeting)
+  view = tiling.dragged(View { segments: 1 }, at(0.05, 0.02), middle)
+  for outline in tiling.outlines(view, if tiling.geometry() == :spherical { 0 } else { 2 }) {
+    expect outline.edges.all(line => line.size == 2) and outline.borders[0].size == sides
   }
 }
 
-test "what I click is what I see, at any zoom" {
-  (sides, meeting) = each(all_shapes)
+test "each point of a dragged edge is as far from one cell's middle as the other's" (drags: Drags) {
+  (sides, meeting) = each(shapes + [(3, 100)])
   var tiling = Tiling(sides, meeting)
-  zoom = each(0.25, 0.5, 2.0, 5.0, 10.0)
-  expect_clicks_are_seen(edit tiling, View { rotation: 1.0, zoom }, checked_radius(tiling, zoom))
-}
-
-test "what I click is what I see, after a zoomed drag" (shape: u8, drag: Drag, pick: Zoom) {
-  (sides, meeting) = all_shapes[Int(shape) % all_shapes.size]
-  var tiling = Tiling(sides, meeting)
-  view = drag_about(edit tiling, View { zoom: pick.factor() }, [drag])
-  expect_clicks_are_seen(edit tiling, view, checked_radius(tiling, view.zoom))
+  view = drag_about(edit tiling, View { segments: each(1, 8) }, drags)
+  for outline in sample_outlines(edit tiling, view) {
+    for edge, line in outline.edges {
+      other = tiling.outline(view, tiling.neighbor(outline.cell, edge)).middle
+      for point in line {
+        own = distance(tiling.geometry(), point, outline.middle)
+        expect own.is_near(distance(tiling.geometry(), point, other), 1e-4)
+      }
+    }
+  }
 }
 
 test "a zoom adds no points to edges that don't need them" {
@@ -54,7 +52,7 @@ fn passes_through(line: [Point], wanted: [Point]) -> Bool {
 }
 
 test "a zoomed edge keeps its points, and any new ones are on it" (drags: Drags, pick: Zoom) {
-  (sides, meeting) = each(all_shapes)
+  (sides, meeting) = each(zoom_shapes)
   var tiling = Tiling(sides, meeting)
   (plain, zoom) = (drag_about(edit tiling, View { rotation: 1.0 }, drags), pick.factor())
   zoomed = sample_outlines(edit tiling, View { ..plain, zoom })
