@@ -13,6 +13,12 @@ test "the picture has a path for each cell, and one of them is home" {
   expect svg.count("<path") == 12 and svg.count(Mark.home.color) == 1
 }
 
+test "a tiling with no end is drawn out to a limit, and just one cell is home" {
+  (sides, meeting, cells) = each((7, 3, 617), (5, 4, 1161), (6, 3, 1261))
+  (code, svg) = run(["{sides}", "{meeting}"])
+  expect code == 0 and svg.count("<path") == cells and svg.count(Mark.home.color) == 1
+}
+
 test "bad arguments draw nothing" {
   expect run(["7"]) == (2, "")
   expect run(["101", "3"]) == (2, "")

@@ -24,13 +24,34 @@ test "a drag among heptagons, and back" {
   expect shows(edit tiling, back, [0], 0.496970, 0.0)
 }
 
-test "dragging around a triangle of heptagons turns the picture" {
-  var tiling = Tiling(7, 3)
+fn drag_around_triangle(edit tiling: Tiling) -> View {
   var view = tiling.dragged(View {}, middle, at(0.5, 0.0))
   view = tiling.dragged(view, at(0.5, 0.0), at(0.0, 0.5))
-  view = tiling.dragged(view, at(0.0, 0.5), middle)
+  tiling.dragged(view, at(0.0, 0.5), middle)
+}
+
+test "dragging around a triangle of heptagons turns the picture" {
+  var tiling = Tiling(7, 3)
+  view = drag_around_triangle(edit tiling)
   expect shows(edit tiling, view, [], 0.0, 0.0)
   expect shows(edit tiling, view, [0], 0.438503, -0.233868)
+}
+
+test "dragging around a triangle doesn't turn the plane, but can turn a sphere by a quarter" {
+  (sides, was, now) =
+    each((6, at(0.344042, 0.0), at(0.344042, 0.0)), (5, at(0.352416, 0.0), at(0.0, 0.352416)))
+
+  var tiling = Tiling(sides, 3)
+  expect shows(edit tiling, View {}, [0], was.x, was.y)
+  view = drag_around_triangle(edit tiling)
+  expect view.center == origin and shows(edit tiling, view, [0], now.x, now.y)
+}
+
+test "a drag that doesn't move still finds the center, if the offset was outside it" {
+  var tiling = Tiling(7, 3)
+  view = tiling.dragged(View { offset: at(0.9, 0.3) }, at(0.2, 0.1), at(0.2, 0.1))
+  expect tiling.address(view.center) == [1, 2, 3, 4] and shows(edit tiling, view, [], -0.9, -0.3)
+  expect tiling.outlines_within(view, 0.5).size == 10
 }
 
 test "drags along a row of squares add up" {

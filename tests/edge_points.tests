@@ -30,6 +30,22 @@ test "each point of a dragged edge is as far from one cell's middle as the other
   }
 }
 
+// Returns how many points each edge of the center has.
+fn point_counts(edit tiling: Tiling, view: View) -> List<Int> {
+  tiling.outline(view, view.center).edges.map(line => line.size)
+}
+
+test "zooming in adds points to long edges" {
+  var tiling = Tiling(3, 50)
+  expect point_counts(edit tiling, View { zoom: 4.0 }) == [9, 9, 9]
+  expect point_counts(edit tiling, View { zoom: 10.0 }) == [11, 11, 11]
+
+  view = tiling.dragged(View {}, at(0.45, 0.7), middle)
+  expect tiling.address(view.center) == [0, 2, 2] and point_counts(edit tiling, view) == [9, 9, 9]
+  expect point_counts(edit tiling, View { ..view, zoom: 4.0 }) == [10, 9, 9]
+  expect point_counts(edit tiling, View { ..view, zoom: 10.0 }) == [14, 9, 11]
+}
+
 test "a zoom adds no points to edges that don't need them" {
   (sides, meeting) = each(shapes.filter(shape => shape != (3, 20)))
   var tiling = Tiling(sides, meeting)

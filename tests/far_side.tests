@@ -69,7 +69,22 @@ test "a far cell's rim keeps its points and goes around its edges, however near 
   if plain.segments >= 8 { expect far.borders[1].size == rim.size }
 }
 
+test "a coarse far cell's rim gets more points when it's zoomed well in" {
+  var octahedron = Tiling(3, 4)
+  (zoom, counts) = each((2.0, [9, 9]), (10.0, [9, 18]))
+  far = try octahedron.outlines(View { segments: 3, zoom }, 9).last()
+  expect far.borders.map(border => border.size) == counts
+}
+
 // A drag can put the far point anywhere.
+
+test "a drag adds points to a far cell's edges, and its rim gets as many" {
+  var cube = Tiling(4, 3)
+  view = cube.dragged(View {}, at(0.2, 0.1), middle)
+  far = cube.outline(view, try cube.cell_at([0, 2]))
+  expect far.edges.map(line => line.size) == [9, 11, 17, 9]
+  expect far.borders.map(border => border.size) == [42, 42]
+}
 
 test "the far side of a cube, with the far point on an edge or near it" {
   var cube = Tiling(4, 3)

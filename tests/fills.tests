@@ -3,7 +3,7 @@
 import tilings { Cell, InvalidRadius, Outline, Tiling, View, origin }
 import ./helpers/formulas { at, gap, magnified, middle, polar, radius }
 import ./helpers/inputs { Drags, Offset, Spot, Zoom, drag_about, rim_shapes, shapes, wander }
-import ./helpers/pictures { are_near, fit_together, has_moved, is_on_disk, points, winding }
+import ./helpers/pictures { are_near, fit_together, has_moved, is_on_disk, points, shows, winding }
 
 fn filled(edit tiling: Tiling, view: View, limit: F64) -> List<List<Int>> {
   tiling.outlines_within(view, limit).map(outline => tiling.address(outline.cell))
@@ -21,6 +21,16 @@ test "fills of heptagons, before and after a drag" {
   expect fills.all(fill => tiling.address(fill[0].cell) == [0, 4])
 }
 
+test "fills of hexagons and triangles, before and after a drag" {
+  (sides, meeting, before, after) = each((6, 3, [19, 121], [17, 116]), (3, 6, [37, 229], [35, 231]))
+  var tiling = Tiling(sides, meeting)
+  expect [0.5, 0.8].map(limit => tiling.outlines_within(View {}, limit).size) == before
+
+  view = tiling.dragged(View {}, at(0.5, 0.2), at(-0.3, 0.4))
+  expect [0.5, 0.8].map(limit => tiling.outlines_within(view, limit).size) == after
+  expect shows(edit tiling, view, [], -0.643181, 0.148565)
+}
+
 test "a fill of octagons grows just the cells that it draws" {
   var tiling = Tiling(8, 8)
   expect tiling.outlines_within(View {}, 0.99).size == 393 and tiling.size() == 393
@@ -31,6 +41,12 @@ test "a radius that isn't on the disk fails, and grows nothing" {
   limit = each(1.0, -0.1, F64.nan(), F64.infinity(), -F64.smallest_normal())
   expect tiling.outlines_within(View {}, limit) fails InvalidRadius { .. }
   expect tiling.size() == 1
+}
+
+test "a bad radius is named in its error" {
+  var tiling = Tiling(7, 3), message = ""
+  _ = tiling.outlines_within(View {}, 1.5) catch error { message = "{error}" }
+  expect message == "a radius on the disk has to be at least 0 and under 1, not 1.5"
 }
 
 test "a cell that just touches the circle is in the fill" {

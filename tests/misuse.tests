@@ -1,4 +1,5 @@
-// A cell or an edge that a tiling doesn't have must never be taken for another one.
+// What panics: a cell or an edge that a tiling doesn't have, which must never be taken for another
+// one, and a view that's outside its limits.
 
 import sim
 import tasks
@@ -99,4 +100,16 @@ test "a zoom outside its limits is refused, as a view with no segments is" {
   bad_zooms = [0.24, 10.1, 0.0, -1.0, F64.nan(), F64.infinity(), low, high]
   (zoom, segments) = each(bad_zooms.map(bad => (bad, 8)) + [(1.0, 0)])
   expect panics((edit tiling) => draw_with(edit tiling, zoom, segments))
+}
+
+test "a rotation that isn't finite is refused" {
+  rotation = each(F64.infinity(), -F64.infinity(), F64.nan())
+  expect panics((edit tiling) => { _ = tiling.outline(View { rotation }, origin) })
+}
+
+test "an offset that isn't inside the rim is refused" {
+  (x, y, is_refused) =
+    each((1.0, 0.0, true), (0.8, 0.8, true), (F64.nan(), 0.0, true), (0.999, 0.0, false))
+  offset = Point { x, y }
+  expect panics((edit tiling) => { _ = tiling.outline(View { offset }, origin) }) == is_refused
 }

@@ -32,6 +32,13 @@ test "a dragged view can be turned and panned" {
   expect shows(edit tiling, panned, [], 0.162916, 0.772624)
 }
 
+test "a pan crosses an edge of the center, even if the offset is outside it" {
+  var tiling = Tiling(7, 3)
+  view = tiling.panned(View { offset: at(0.9, 0.3) }, 0)
+  expect tiling.address(view.center) == [0] and view.offset == middle
+  expect shows(edit tiling, view, [], -0.429558, 0.249919)
+}
+
 test "a pan does what dragging the neighbor's middle would" (drags: Drags, pick: u8) {
   (sides, meeting) = each(shapes)
   var tiling = Tiling(sides, meeting)

@@ -1,11 +1,12 @@
-// Users save edge numbers and addresses, so these mustn't change from one version to the next. The
-// expected values came from the first version. If a test here fails, mend the code and not the
-// test.
+// Users save edge numbers, addresses and views, so these mustn't change from one version to the
+// next. If a test here fails, mend the code and not the test.
 
 import codec
 import random
 import sha256 { sha256 }
-import tilings { Cell, Tiling, origin }
+import tilings { Cell, Tiling, View, origin }
+import ./helpers/formulas { at }
+import ./helpers/pictures { points }
 
 fn name(tiling: Tiling, cell: Cell) -> Text {
   if cell == origin { "origin" } else { tiling.address(cell).map(edge => "{edge}").join("") }
@@ -119,4 +120,17 @@ test fingerprint {
   13, 3  => "7ba0038e1927"
   3, 21  => "6c36a675b9aa"
   20, 15 => "64a7a51c6811"
+}
+
+test "a view that's saved by its center's address draws the same fill in another tiling" {
+  var mine = Tiling(5, 4), yours = Tiling(5, 4), view = View { zoom: 2.0 }
+  for _ in 0..3 { view = mine.dragged(view, at(0.5, 0.2), at(-0.3, 0.4)) }
+  saved = mine.outlines_within(view, 0.9)
+  expect mine.address(view.center) == [0, 3, 2, 1] and saved.size == 31
+
+  _ = yours.rings(origin, 2)
+  restored = yours.outlines_within(View { ..view, center: try yours.cell_at([0, 3, 2, 1]) }, 0.9)
+  expect restored.map(outline => yours.address(outline.cell))
+    == saved.map(outline => mine.address(outline.cell))
+  expect restored.map(points) == saved.map(points)
 }
