@@ -1,17 +1,15 @@
 // Draws cells on the unit disk, around whichever cell is chosen.
-//
-// No position is stored. Each drawing starts again from its own center, so it's as precise a
-// million steps from the origin as it is at the origin.
 
 import math { pi, tau }
 import ./curves { default_segments, rim }
 import ./grid { Grid }
 import ./lens
 import ./mesh { Cell, Side, origin }
+import ./placement { Placement }
 import ./rings
 import ./routes
 import ./shape { Geometry }
-import ./space { Motion, Point, Space, angle_of, length, unit, zero }
+import ./space { Motion, Point, Space, angle_of, length, rotation, unit, zero }
 
 pub data View {
   center: Cell = origin,
@@ -50,23 +48,23 @@ pub InvalidRadius is Shown {
 // Returns the outlines of the cells in rings 0 to `radius` around the view's center.
 pub fn outlines(edit grid: Grid, view: View, radius: Size) -> List<Outline> {
   pen = Pen(grid, view)
-  var drawn = List<Outline>(), inner_frames = Map<Cell, Motion>()
-  for ring in rings.around(edit grid, view.center, radius) {
-    var frames = Map<Cell, Motion>()
-    for entered in ring {
-      frame = if entered.cell == view.center {
-        view.frame(pen.space)
+  var drawn = List<Outline>(), inner_ring = Map<Cell, Placement>()
+  for entrances in rings.around(edit grid, view.center, radius) {
+    var ring = Map<Cell, Placement>()
+    for entered in entrances {
+      placed = if entered.cell == view.center {
+        view.placement(pen.space)
       } else {
         exit = grid.cross(entered)
-        inner = inner_frames.get(exit.cell) else panic("a cell is entered from the ring before")
-        pen.space.across(inner, exit.edge, entered.edge)
+        inner = inner_ring.get(exit.cell) else panic("a cell is entered from the ring before")
+        inner.across(edit grid, pen.space, exit.edge)
       }
 
-      frames[entered.cell] = frame
-      drawn.push(pen.draw(entered.cell, frame))
+      ring[placed.cell] = placed
+      drawn.push(pen.draw(placed))
     }
 
-    inner_frames = frames
+    inner_ring = ring
   }
 
   drawn
@@ -76,70 +74,68 @@ pub fn outlines_within(edit grid: Grid, view: View, radius: F64) -> List<Outline
   if not (0.0 <= radius < 1.0) { fail InvalidRadius { radius } }
 
   pen = Pen(grid, view)
-  found = frames_within(edit grid, pen.space, view, lens.unzoomed_radius(radius, view.zoom))
-  List.filled_by(found.size, i => pen.draw(found[i].0, found[i].1))
+  found = cells_within(edit grid, pen.space, view, lens.unzoomed_radius(radius, view.zoom))
+  List.filled_by(found.size, i => pen.draw(found[i]))
 }
 
 // Returns the center, and then the other cells that come within a radius, which is measured with a
 // zoom of 1.
-fn frames_within(
-  edit grid: Grid,
-  measures: Space,
-  view: View,
-  radius: F64,
-) -> List<(Cell, Motion)> {
-  claim result.size >= 1 and result[0].0 == view.center
+fn cells_within(edit grid: Grid, space: Space, view: View, radius: F64) -> List<Placement> {
+  claim result.size >= 1 and result[0].cell == view.center
   claim are_distinct(result)
 
   var fill = Fill { found: [], seen: Set() }
-  center_frame = view.frame(measures)
-  fill.spread(edit grid, measures, radius, (view.center, center_frame))
+  center = view.placement(space)
+  fill.spread(edit grid, space, radius, center)
 
   // An offset can be outside its center, and leave that cell out of reach.
-  (cell, frame) = walk_to_middle(edit grid, measures, view.center, center_frame)
-  fill.spread(edit grid, measures, radius, (cell, measures.inside_rim(frame)))
+  under_middle = center.walk_to_middle(edit grid, space)
+  fill.spread(edit grid, space, radius, Placement {
+    ..under_middle,
+    frame: space.inside_rim(under_middle.frame),
+  })
+
   fill.found
 }
 
-type Fill { found: List<(Cell, Motion)>, seen: Set<Cell> }
-  claim are_distinct(@found) and every item in @found { @seen.has(item.0) }
+type Fill { found: List<Placement>, seen: Set<Cell> }
+  claim are_distinct(@found) and every item in @found { @seen.has(item.cell) }
 
 // Adds a cell if it's new, and searches on from it across the edges that come within the radius.
 // The straight line from the middle to any place within it crosses only such edges. So from the
 // cell under the middle, this finds every cell that's in reach, and no others.
-fn Fill.spread(edit self, edit grid: Grid, measures: Space, radius: F64, start: (Cell, Motion)) {
-  spec first = if (old @found).is_empty() { start.0 } else { (old @found)[0].0 }
+fn Fill.spread(edit self, edit grid: Grid, space: Space, radius: F64, start: Placement) {
+  spec first = if (old @found).is_empty() { start.cell } else { (old @found)[0].cell }
 
-  claim if (old @seen).has(start.0) {
+  claim if (old @seen).has(start.cell) {
     identical(@found, old @found)
   } else {
-    @found.size >= 1 and @found[0].0 == first
+    @found.size >= 1 and @found[0].cell == first
   }
 
-  if not @seen.add(start.0) { return }
+  if not @seen.add(start.cell) { return }
 
   var next = @found.size
   @found.push(start)
   while next < @found.size {
-    (cell, frame) = @found[next]
+    placed = @found[next]
     next += 1
     for edge in 0..grid.shape.sides {
-      invariant are_distinct(@found) and every item in @found { @seen.has(item.0) }
+      invariant are_distinct(@found) and every item in @found { @seen.has(item.cell) }
 
       // An edge that just touches the circle counts, whichever way it's rounded.
-      if measures.clearance(frame, edge) > radius + 1e-12 { continue }
+      if space.clearance(placed.frame, edge) > radius + 1e-12 { continue }
 
-      entered = grid.cross(Side { cell, edge })
-      if @seen.add(entered.cell) {
-        @found.push((entered.cell, measures.across(frame, edge, entered.edge)))
-      }
+      // Most edges lead to a cell that's been found, so a frame is only worked out for a new one.
+      neighbor = grid.cross(Side { cell: placed.cell, edge }).cell
+      if @seen.add(neighbor) { @found.push(placed.across(edit grid, space, edge)) }
     }
   }
 }
 
-spec fn are_distinct(found: [(Cell, Motion)]) -> Bool {
+spec fn are_distinct(found: [Placement]) -> Bool {
   every i, item in found {
-    every j in 0..i { found[j].0 != item.0 }
+    every j in 0..i { found[j].cell != item.cell }
   }
 }
 
@@ -148,23 +144,19 @@ pub fn outline(edit grid: Grid, view: View, cell: Cell) -> Outline {
 
   // Rounding errors would be magnified along a route that went further out and then came back.
   route = routes.shortest(edit grid, view.center, cell)
-  var frame = view.frame(pen.space)
-  for i, edge in route.edges {
-    entered = grid.cross(Side { cell: route.cells[i], edge })
-    frame = pen.space.across(frame, edge, entered.edge)
-  }
-
-  pen.draw(cell, frame)
+  var placed = view.placement(pen.space)
+  for edge in route.edges { placed = placed.across(edit grid, pen.space, edge) }
+  pen.draw(placed)
 }
 
 // Returns the view from the cell across one of the center's edges. From the center's own middle,
 // the slide would leave the edge that was crossed straight behind.
 pub fn panned(edit grid: Grid, view: View, edge: Int) -> View {
   entered = grid.cross(Side { cell: view.center, edge })
-  measures = Space(grid.shape)
-  behind = view.angle() + measures.direction(edge) + pi
-  twist = if view.is_dragged() { measures.twist(measures.neighbor(edge), view.offset) } else { 0.0 }
-  rotation = (behind - measures.direction(entered.edge) + twist).floor_mod(tau)
+  space = Space(grid.shape)
+  behind = view.angle() + space.direction(edge) + pi
+  twist = if view.is_dragged() { space.twist(space.neighbor(edge), view.offset) } else { 0.0 }
+  rotation = (behind - space.direction(entered.edge) + twist).floor_mod(tau)
   View { ..view, center: entered.cell, rotation, offset: zero }
 }
 
@@ -180,7 +172,7 @@ fn is_in_reach(geometry: Geometry, zoom: F64, point: Point) -> Bool {
 pub fn cell_under(edit grid: Grid, view: View, point: Point) -> Cell? {
   if not is_on_board(point) { return none }
 
-  slide(edit grid, view, point, zero).0
+  slide(edit grid, view, point, zero).cell
 }
 
 pub fn dragged(edit grid: Grid, view: View, from: Point, to: Point) -> View {
@@ -189,51 +181,27 @@ pub fn dragged(edit grid: Grid, view: View, from: Point, to: Point) -> View {
     return view
   }
 
-  (center, frame) = slide(edit grid, view, from, to)
-  view.moved_to(center, frame) else view
+  view.moved_to(slide(edit grid, view, from, to)) else view
 }
 
 // Returns none if rounding has left the frame with no place under the middle of the disk.
-fn View.moved_to(self, center: Cell, frame: Motion) -> View? {
+fn View.moved_to(self, center: Placement) -> View? {
   claim never panics
 
   // A view with no offset is drawn more plainly, and dragging back has to restore that too.
-  offset = if length(frame.offset()) < 1e-10 { zero } else { frame.offset() }
-  rotation = frame.angle()
+  offset = if length(center.frame.offset()) < 1e-10 { zero } else { center.frame.offset() }
+  rotation = center.frame.angle()
   if not (length(offset) < 1.0 and rotation.is_finite()) { return none }
-  View { ..self, center, rotation, offset }
+  View { ..self, center: center.cell, rotation, offset }
 }
 
-// Slides the board, and returns the cell that's then under the middle of the disk, and its frame.
-fn slide(edit grid: Grid, view: View, from: Point, to: Point) -> (Cell, Motion) {
-  measures = Space(grid.shape)
+// Slides the board, and returns the cell that's then under the middle of the disk.
+fn slide(edit grid: Grid, view: View, from: Point, to: Point) -> Placement {
+  space = Space(grid.shape)
   (start, end) = (lens.unzoomed(from, view.zoom), lens.unzoomed(to, view.zoom))
-  walk_to_middle(edit grid, measures, view.center, measures.slide(view.frame(measures), start, end))
-}
-
-// Walks to the cell that's under the middle of the disk, and returns it and its frame.
-fn walk_to_middle(
-  edit grid: Grid,
-  measures: Space,
-  start: Cell,
-  start_frame: Motion,
-) -> (Cell, Motion) {
-  var cell = start, frame = start_frame
-  var seen = Set.of([cell])
-  while measures.exit_toward_middle(frame) is some(edge) {
-    entered = grid.cross(Side { cell, edge })
-
-    // Each step gets nearer, so only rounding on an edge or at a corner can lead back to a cell.
-    if not seen.add(entered.cell) { break }
-    cell = entered.cell
-    frame = measures.across(frame, edge, entered.edge)
-
-    // Rounding can put the walk's goal on the rim, endlessly far away. It usually takes it off
-    // again in a few steps, but along a straight row of cells it may never do so.
-    if seen.size > 64 { frame = measures.clear_of_rim(frame) }
-  }
-
-  (cell, frame)
+  center = view.placement(space)
+  slid = Placement { ..center, frame: space.slide(center.frame, start, end) }
+  slid.walk_to_middle(edit grid, space)
 }
 
 // A huge angle would swallow the small ones that are added to it.
@@ -241,28 +209,25 @@ fn View.angle(self) -> F64 { @rotation.floor_mod(tau) }
 
 fn View.is_dragged(self) -> Bool { @offset != zero }
 
-fn View.frame(self, measures: Space) -> Motion {
-  if @is_dragged() { measures.frame(@offset, @angle()) } else { space.rotation(@angle()) }
+// Returns where the view has its center.
+fn View.placement(self, space: Space) -> Placement {
+  frame = if @is_dragged() { space.frame(@offset, @angle()) } else { rotation(@angle()) }
+  Placement { cell: @center, frame }
 }
 
 // Every cell has the same edges in its own frame, so they're worked out once for a drawing.
 type Pen { space: Space, segments: Int, is_dragged: Bool, zoom: F64, edges: List<List<Point>> }
 
 fn Pen.new(grid: Grid, view: View) -> Pen {
-  measures = Space(grid.shape)
-  edges = List.filled_by(grid.shape.sides, edge => measures.edge_points(edge, view.segments))
-  Pen {
-    space: measures,
-    segments: view.segments,
-    is_dragged: view.is_dragged(),
-    zoom: view.zoom,
-    edges,
-  }
+  space = Space(grid.shape)
+  edges = List.filled_by(grid.shape.sides, edge => space.edge_points(edge, view.segments))
+  Pen { space, segments: view.segments, is_dragged: view.is_dragged(), zoom: view.zoom, edges }
 }
 
-fn Pen.draw(self, cell: Cell, frame: Motion) -> Outline {
-  claim result.cell == cell
+fn Pen.draw(self, placed: Placement) -> Outline {
+  claim result.cell == placed.cell
 
+  Placement { cell, frame } = placed
   edges = List.filled_by(@edges.size, edge => @zoom_edge(@project_edge(frame, edge)))
 
   is_sphere = @space.geometry == :spherical
