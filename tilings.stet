@@ -6,24 +6,28 @@
 pub module
 
 import ./core/disk
+import ./core/fill
+import ./core/gestures
 import ./core/grid { Grid }
 import ./core/lens
 import ./core/mesh
+import ./core/pen
 import ./core/rings
 import ./core/routes
 import ./core/shape
 import ./core/space
+import ./core/view
 
 pub type Cell = mesh.Cell
 pub type Geometry = shape.Geometry
-pub type InvalidRadius = disk.InvalidRadius
+pub type InvalidRadius = fill.InvalidRadius
 pub type InvalidShape = shape.InvalidShape
-pub type Outline = disk.Outline
+pub type Outline = pen.Outline
 pub type Point = space.Point
 pub type Route = routes.Route
 pub type Shape = shape.Shape
 pub type Side = mesh.Side
-pub type View = disk.View
+pub type View = view.View
 
 // The cell that every tiling starts from.
 pub const origin: Cell = mesh.origin
@@ -272,7 +276,7 @@ pub fn Tiling.panned(edit self, view: View, edge: Int) -> View {
     zoom: view.zoom,
   })
 
-  disk.panned(edit @grid, view, edge)
+  gestures.panned(edit @grid, view, edge)
 }
 
 pub spec fn is_on_board(point: Point) -> Bool {
@@ -286,7 +290,7 @@ pub fn Tiling.cell_under(edit self, view: View, point: Point) -> Cell? {
   claim (result is not none) == is_on_board(point)
   claim if result is some(cell) { @has(cell) } else { identical(self, old self) }
 
-  disk.cell_under(edit @grid, view, point)
+  gestures.cell_under(edit @grid, view, point)
 }
 
 // Whether a drag can start or end at a point.
@@ -307,5 +311,5 @@ pub fn Tiling.dragged(edit self, view: View, from: Point, to: Point) -> View {
     identical(result, view) and identical(self, old self)
   }
 
-  disk.dragged(edit @grid, view, from, to)
+  gestures.dragged(edit @grid, view, from, to)
 }
