@@ -9,80 +9,38 @@ import ./lens
 import ./shape { Geometry }
 import ./space { Point, angle_of, conjugate, length, product, scaled, sum, sweep, unit }
 
-pub const default_segments = 8
+// A way to tell that a straight line strays too far from its curve.
+pub type Check =
+  // A hyperbolic edge is an arc, which is furthest from the line at its top.
+  | top_of_arc
+  // A sphere's edge can stray twice as far as it does halfway around.
+  | twice_halfway
+  // The same, but lines on the near half of the sphere always pass.
+  | twice_halfway_on_far_half
+  // A lens can make a curve lopsided or bend it both ways, so no one point is enough to go by.
+  | all_along
 
-// How far a line may stray from its curve. That has to be under 0.02 with the default segments, so
-// that a click agrees with what's drawn.
-fn slack(segments: Int) -> F64 {
-  0.019 * F64(default_segments) / F64(max(segments, default_segments))
-}
+// Follows true edges across a picture that has this zoom. A line may stray by `allowed`.
+pub data Tracer { geometry: Geometry, zoom: F64, allowed: F64, check: Check }
 
-pub fn refined(geometry: Geometry, points: [Point], segments: Int) -> List<Point> {
-  var line: List<Point> = [points[0]]
+// Adds points to an edge until each of its lines passes the check. The points that it has are kept.
+pub fn Tracer.refined(self, points: [Point]) -> List<Point> {
+  var line = List<Point>()
+  line.reserve(points.size)
+  line.push(points[0])
   for i in 1..points.size {
-    draw_to(edit line, geometry, points[i - 1], points[i], segments)
+    // Most lines are short, and it's quicker to pass those here than in a recursive call.
+    (from, to) = (points[i - 1], points[i])
+    if @is_short(from, to) { line.push(to) } else { @draw_to(edit line, from, to) }
   }
 
   line
 }
 
 // Extends a line that ends at `from`.
-// allow(may-not-terminate): each level halves the angle that a line covers
-fn draw_to(edit line: List<Point>, geometry: Geometry, from: Point, to: Point, segments: Int) {
-  if missing_point(geometry, from, to, segments) is some(between) {
-    draw_to(edit line, geometry, from, between, segments)
-    draw_to(edit line, geometry, between, to, segments)
-  } else {
-    line.push(to)
-  }
-}
-
-// Returns a point of the curve between two others, if a straight line won't do. A view with few
-// segments keeps its plain polygons, except on the far half of a sphere, where one of their lines
-// could cut across the whole picture.
-fn missing_point(geometry: Geometry, a: Point, b: Point, segments: Int) -> Point? {
-  allowed = slack(segments)
-  if length(difference(b, a)) <= allowed { return none }
-
-  is_coarse = segments < default_segments
-  match geometry {
-    // The plane's cells are small, and are hardly bent.
-    :flat => none
-    :hyperbolic => {
-      top = top_of_arc(a, b)
-      if not is_coarse and height(a, b, top) > allowed { top } else { none }
-    }
-    :spherical => {
-      // The curve can stray twice as far as it does at this point.
-      between = halfway_around(a, b)
-      may_bend = not is_coarse or from_far_point(between) < 1.5
-      if may_bend and 2.0 * height(a, b, between) > allowed { between } else { none }
-    }
-  }
-}
-
-// Adds points to an edge that's been through a zoom's lens, which stretches and bends it. The
-// points that it has are kept.
-pub fn refined_for_zoom(
-  geometry: Geometry,
-  points: [Point],
-  segments: Int,
-  zoom: F64,
-) -> List<Point> {
-  tracer = Tracer { geometry, zoom, allowed: slack(segments) }
-  var line: List<Point> = [points[0]]
-  line.reserve(points.size - 1)
-  for i in 1..points.size { tracer.draw_to(edit line, points[i - 1], points[i]) }
-  line
-}
-
-// Follows true edges across a zoomed picture.
-type Tracer { geometry: Geometry, zoom: F64, allowed: F64 }
-
 // allow(may-not-terminate): each level halves the part of the edge that a line covers
 fn Tracer.draw_to(self, edit line: List<Point>, from: Point, to: Point) {
-  if @strays((from, to), from, to, 5) {
-    between = @between(from, to)
+  if @missing_point(from, to) is some(between) {
     @draw_to(edit line, from, between)
     @draw_to(edit line, between, to)
   } else {
@@ -90,21 +48,41 @@ fn Tracer.draw_to(self, edit line: List<Point>, from: Point, to: Point) {
   }
 }
 
-// Whether the curve from a to b gets too far from a straight line. A lens can make it lopsided or
-// bend it both ways, so its halfway point isn't enough to go by.
-// allow(deep-input): `halvings` starts at 5
+// Returns a point of the curve between two others, if a straight line won't do.
+fn Tracer.missing_point(self, a: Point, b: Point) -> Point? {
+  if @is_short(a, b) { return none }
+
+  between = @halfway(a, b)
+  off_line = height(a, b, between)
+  is_missing = match @check {
+    :top_of_arc => off_line > @allowed
+    :twice_halfway => 2.0 * off_line > @allowed
+    :twice_halfway_on_far_half => from_far_point(between) < 1.5 and 2.0 * off_line > @allowed
+    :all_along =>
+      off_line > @allowed or @strays((a, b), a, between, 4) or @strays((a, b), between, b, 4)
+  }
+
+  if is_missing { between } else { none }
+}
+
+// Whether the curve from a to b gets too far from a straight line.
+// allow(deep-input): `halvings` starts at 4
 fn Tracer.strays(self, straight: (Point, Point), a: Point, b: Point, halvings: Size) -> Bool {
   decreases halvings
 
-  if halvings == 0 or length(difference(b, a)) <= @allowed { return false }
+  if halvings == 0 or @is_short(a, b) { return false }
 
-  between = @between(a, b)
+  between = @halfway(a, b)
   height(straight.0, straight.1, between) > @allowed
     or @strays(straight, a, between, halvings - 1)
     or @strays(straight, between, b, halvings - 1)
 }
 
-fn Tracer.between(self, from: Point, to: Point) -> Point {
+// Whether two points are too close together for the curve between them to stray.
+fn Tracer.is_short(self, a: Point, b: Point) -> Bool { length(difference(b, a)) <= @allowed }
+
+// Returns the point of an edge that's halfway between two others.
+inline fn Tracer.halfway(self, from: Point, to: Point) -> Point {
   (a, b) = (lens.unzoomed(from, @zoom), lens.unzoomed(to, @zoom))
   place = match @geometry {
     :flat => scaled(sum(a, b), 0.5)
@@ -150,49 +128,4 @@ fn halfway_around(a: Point, b: Point) -> Point {
   (u, v) = (from_far_point(a), from_far_point(b))
   w = (2.0 * u.sin() * v.sin() * (turn / 2.0).cos()).abs().atan2((u + v).sin())
   scaled(unit(angle_of(a) + turn / 2.0), 1.0 - w / pi)
-}
-
-// Whether a border goes clockwise around the middle of the disk, and so has its cell outside it.
-pub fn encircles_clockwise(border: [Point]) -> Bool {
-  var turns = 0
-  for i, a in border {
-    b = border[(i + 1) % border.size]
-    leftward = product(b, conjugate(a)).y
-    if a.y <= 0.0 < b.y and leftward > 0.0 { turns += 1 }
-    if b.y <= 0.0 < a.y and leftward < 0.0 { turns -= 1 }
-  }
-
-  turns < 0
-}
-
-// Returns the whole rim, with a point straight beyond each point of a far cell's border.
-pub fn rim_beyond(border: [Point], segments: Int) -> List<Point> {
-  step = 2.0 / F64(max(segments, default_segments))
-  var points = List<Point>()
-  for i, to in reverse border {
-    from = border[(i + 1) % border.size]
-    turn = sweep(from, to)
-
-    // A line that runs straight out has one point beyond both its ends.
-    if turn < 1e-9 { continue }
-    extra = (turn / step).to_int() else panic("a border's points are finite")
-    points.extend(rim(angle_of(from), turn, 1 + extra))
-  }
-
-  points
-}
-
-// Whether a border is inside a rim that's drawn as `count` equal lines, starting beyond its first
-// point.
-pub fn fits_in_rim(border: [Point], count: Int) -> Bool {
-  step = tau / F64(count)
-  border.all(point => {
-    from_line_middle = sweep(border[0], point).floor_mod(step) - step / 2.0
-    length(point) * from_line_middle.cos() < (step / 2.0).cos()
-  })
-}
-
-// Returns points along the rim, counterclockwise, and leaves out the one where the turn ends.
-pub fn rim(from: F64, turn: F64, count: Int) -> List<Point> {
-  List.filled_by(count, i => unit(from + turn * F64(i) / F64(count)))
 }

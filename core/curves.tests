@@ -1,3 +1,13 @@
+import ./detail { Detail }
+import ./view { View }
+
+// Adds the points that a dragged view would.
+fn refined(geometry: Geometry, points: [Point], segments: Int) -> List<Point> {
+  dragged = View { segments, offset: Point { x: 0.1, y: 0.0 } }
+  tracer = Detail(geometry, dragged).before_lens else return copy points
+  tracer.refined(points)
+}
+
 test "a long hyperbolic edge follows its circle, unless few segments were asked for" {
   // The line between these two points of the rim is a quarter of the unit circle around (1, 1).
   (a, b, center) = (unit(0.0), unit(pi / 2.0), Point { x: 1.0, y: 1.0 })

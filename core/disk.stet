@@ -12,7 +12,7 @@ import ./view { View }
 
 // Returns the outlines of the cells in rings 0 to `radius` around the view's center.
 pub fn outlines(edit grid: Grid, view: View, radius: Size) -> List<Outline> {
-  pen = Pen(grid, view)
+  pen = Pen(grid.shape, view)
   var drawn = List<Outline>(), inner_ring = Map<Cell, Placement>()
   for entrances in rings.around(edit grid, view.center, radius) {
     var ring = Map<Cell, Placement>()
@@ -38,13 +38,13 @@ pub fn outlines(edit grid: Grid, view: View, radius: Size) -> List<Outline> {
 pub fn outlines_within(edit grid: Grid, view: View, radius: F64) -> List<Outline> {
   if not (0.0 <= radius < 1.0) { fail InvalidRadius { radius } }
 
-  pen = Pen(grid, view)
+  pen = Pen(grid.shape, view)
   found = fill.cells_within(edit grid, pen.space, view, lens.unzoomed_radius(radius, view.zoom))
   List.filled_by(found.size, i => pen.draw(found[i]))
 }
 
 pub fn outline(edit grid: Grid, view: View, cell: Cell) -> Outline {
-  pen = Pen(grid, view)
+  pen = Pen(grid.shape, view)
 
   // Rounding errors would be magnified along a route that went further out and then came back.
   route = routes.shortest(edit grid, view.center, cell)

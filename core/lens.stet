@@ -14,6 +14,10 @@ pub fn zoomed(point: Point, zoom: F64) -> Point {
   if radius == 0.0 { point } else { scaled(point, zoomed_radius(radius, zoom) / radius) }
 }
 
+pub fn zoomed_line(take line: List<Point>, zoom: F64) -> List<Point> {
+  if zoom == 1.0 { line } else { line.map(point => zoomed(point, zoom)) }
+}
+
 // Undoes `zoomed`.
 pub fn unzoomed(point: Point, zoom: F64) -> Point {
   claim if zoom == 1.0 { identical(result, point) }

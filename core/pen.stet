@@ -1,11 +1,12 @@
-// Draws one cell's outline, once it's known where the cell is.
+// Draws one cell's outline, once it's known where the cell is. detail.stet says with which points.
 
-import math { tau }
-import ./curves { default_segments, rim }
-import ./grid { Grid }
+import ./curves
+import ./detail { Detail }
 import ./lens
 import ./mesh { Cell }
 import ./placement { Placement }
+import ./rim
+import ./shape { Shape }
 import ./space { Motion, Point, Space, angle_of, unit, zero }
 import ./view { View }
 
@@ -21,80 +22,76 @@ pub data Outline {
 }
 
 // Every cell has the same edges in its own frame, so they're worked out once for a drawing.
-pub type Pen {
-  pub readonly space: Space,
-  segments: Int,
-  is_dragged: Bool,
-  zoom: F64,
-  edges: List<List<Point>>,
-}
+pub type Pen { pub readonly space: Space, detail: Detail, zoom: F64, edges: List<List<Point>> }
 
-pub fn Pen.new(grid: Grid, view: View) -> Pen {
-  space = Space(grid.shape)
-  edges = List.filled_by(grid.shape.sides, edge => space.edge_points(edge, view.segments))
-  Pen { space, segments: view.segments, is_dragged: view.is_dragged(), zoom: view.zoom, edges }
+pub fn Pen.new(shape: Shape, view: View) -> Pen {
+  space = Space(shape)
+  detail = Detail(space.geometry, view)
+  edges = List.filled_by(shape.sides, edge => space.edge_points(edge, detail.segments))
+  Pen { space, detail, zoom: view.zoom, edges }
 }
 
 pub fn Pen.draw(self, placed: Placement) -> Outline {
   claim result.cell == placed.cell
 
   Placement { cell, frame } = placed
-  edges = List.filled_by(@edges.size, edge => @zoom_edge(@project_edge(frame, edge)))
+  edges = List.filled_by(@edges.size, edge => @draw_edge(frame, edge))
+  middle = @space.project(frame, zero).map(point => lens.zoomed(point, @zoom)) else unit(0.0)
+  borders = @borders(frame, edges)
+  Outline { cell, middle, edges, borders }
+}
 
+fn Pen.draw_edge(self, frame: Motion, edge: Int) -> List<Point> {
+  var line = @project_edge(frame, edge)
+  if @detail.before_lens is some(tracer) { line = tracer.refined(line) }
+  line = lens.zoomed_line(line, @zoom)
+  if @detail.after_lens is some(tracer) { line = tracer.refined(line) }
+  line
+}
+
+fn Pen.borders(self, frame: Motion, edges: [List<Point>]) -> List<List<Point>> {
   is_sphere = @space.geometry == :spherical
   var border = List<Point>()
+  border.reserve(edges.size * @detail.segments)
   for i, points in edges {
     last = points.size - 1
     border.extend(points[..last])
 
     // A corner at a sphere's far point opens out into a stretch of the rim.
     if is_sphere and @corner(frame, i + 1) is none {
-      from = angle_of(points[last])
-      to = angle_of(edges[(i + 1) % edges.size][0])
-      count = if @is_dragged { max(@segments, default_segments) } else { @segments }
-      border.extend(rim(from, (to - from).floor_mod(tau), count))
+      next = edges[(i + 1) % edges.size][0]
+      border.extend(rim.between(points[last], next, @detail.far_corner_segments))
     }
   }
 
-  middle = @space.project(frame, zero).map(point => lens.zoomed(point, @zoom)) else unit(0.0)
-  if is_sphere and curves.encircles_clockwise(border) {
-    Outline { cell, middle, edges, borders: [border, @whole_rim(border)] }
-  } else {
-    Outline { cell, middle, edges, borders: [border] }
+  if is_sphere and rim.encircles_clockwise(border) {
+    outer = rim.around(border, @detail.far_cell_rim)
+    return [border, outer]
   }
+
+  [border]
 }
 
-// The rim is drawn as straight lines too, and they mustn't cut across the far cell's edges. If that
-// cell is centered on the far point, it's enough to start beyond a corner, until a zoom pushes its
-// edges outward.
-fn Pen.whole_rim(self, border: [Point]) -> List<Point> {
-  if @is_dragged { return curves.rim_beyond(border, @segments) }
-
-  var count = border.size
-  while @zoom > 1.0 and not curves.fits_in_rim(border, count) { count *= 2 }
-  rim(angle_of(border[0]), tau, count)
-}
-
-// A view with few segments keeps its plain polygons.
-fn Pen.zoom_edge(self, take points: List<Point>) -> List<Point> {
-  if @zoom == 1.0 { return points }
-
-  moved = points.map(point => lens.zoomed(point, @zoom))
-  if @segments < default_segments { return moved }
-  curves.refined_for_zoom(@space.geometry, moved, @segments, @zoom)
-}
-
-// Returns an edge as it's drawn with a zoom of 1.
+// Returns an edge's own points, as they're drawn with a zoom of 1. One that's at a sphere's far
+// point is left out, unless the edge ends there.
 fn Pen.project_edge(self, frame: Motion, edge: Int) -> List<Point> {
   points = @edges[edge]
-  if not @is_dragged {
-    return points.map(point => @space.project(frame, point) else @end_on_rim(frame, edge))
+  last = points.size - 1
+  var line = List<Point>()
+  line.reserve(points.size)
+  line.push(@project(frame, points[0]) else @end_on_rim(frame, edge))
+  for point in points[1..last] {
+    if @project(frame, point) is some(drawn) { line.push(drawn) }
   }
 
-  start = @corner(frame, edge) else @end_on_rim(frame, edge)
-  end = @corner(frame, edge + 1) else @end_on_rim(frame, edge)
-  between = points[1..@segments].filter_map(point => @project(frame, point))
-  curves.refined(@space.geometry, [start] + between + [end], @segments)
+  end = if @detail.shares_corners {
+    @corner(frame, edge + 1)
+  } else {
+    @project(frame, points[last])
+  }
+
+  line.push(end else @end_on_rim(frame, edge))
+  line
 }
 
 // Returns the corner that an edge starts from, unless it's a sphere's far point.
@@ -102,11 +99,10 @@ fn Pen.corner(self, frame: Motion, edge: Int) -> Point? {
   @project(frame, @edges[edge % @edges.size][0])
 }
 
-// A drag can bring a point so near a sphere's far point that rounding decides its direction, and
-// two cells would disagree about that. So it counts as the far point.
+// Returns none for a point that counts as a sphere's far point.
 fn Pen.project(self, frame: Motion, point: Point) -> Point? {
   drawn = try @space.project(frame, point)
-  if @is_dragged and @space.geometry == :spherical and curves.from_far_point(drawn) < 3e-5 {
+  if @detail.far_point_margin is some(margin) and curves.from_far_point(drawn) < margin {
     return none
   }
 
@@ -115,6 +111,6 @@ fn Pen.project(self, frame: Motion, point: Point) -> Point? {
 
 // An edge that ends at the far point runs straight out to the rim from its other end.
 fn Pen.end_on_rim(self, frame: Motion, edge: Int) -> Point {
-  other_end = @corner(frame, edge) else @project(frame, @edges[edge][@segments])
+  other_end = @corner(frame, edge) else @project(frame, @edges[edge][@detail.segments])
   unit(angle_of(other_end else panic("an edge's two ends are different points")))
 }

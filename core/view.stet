@@ -1,10 +1,11 @@
 // Says which part of a tiling is shown on the disk, and how.
 
 import math { tau }
-import ./curves { default_segments }
 import ./mesh { Cell, origin }
 import ./placement { Placement }
 import ./space { Point, Space, length, rotation, zero }
+
+pub const default_segments = 8
 
 pub data View {
   center: Cell = origin,
