@@ -6,6 +6,7 @@
 
 import math { pi, tau }
 import ./lens
+import ./rounding
 import ./shape { Geometry }
 import ./space { Point, angle_of, conjugate, length, product, scaled, sum, sweep, unit }
 
@@ -19,6 +20,14 @@ pub type Check =
   | twice_halfway_on_far_half
   // A lens can make a curve lopsided or bend it both ways, so no one point is enough to go by.
   | all_along
+
+// A sphere's far half is within this many radians of its far point. It's a little under a quarter
+// turn, since places often fall right on the equator, where rounding would decide the half.
+const far_half = 1.5
+
+// How many times `all_along` halves each half of a curve. It tries up to 31 points for a line, and
+// the curve has too little room between those to stray much further.
+const search_depth = 4
 
 // Follows true edges across a picture that has this zoom. A line may stray by `allowed`.
 pub data Tracer { geometry: Geometry, zoom: F64, allowed: F64, check: Check }
@@ -57,23 +66,27 @@ fn Tracer.missing_point(self, a: Point, b: Point) -> Point? {
   is_missing = match @check {
     :top_of_arc => off_line > @allowed
     :twice_halfway => 2.0 * off_line > @allowed
-    :twice_halfway_on_far_half => from_far_point(between) < 1.5 and 2.0 * off_line > @allowed
-    :all_along =>
-      off_line > @allowed or @strays((a, b), a, between, 4) or @strays((a, b), between, b, 4)
+    :twice_halfway_on_far_half => from_far_point(between) < far_half and 2.0 * off_line > @allowed
+    :all_along => {
+      off_line > @allowed
+        or @strays((a, b), a, between, search_depth)
+        or @strays((a, b), between, b, search_depth)
+    }
   }
 
   if is_missing { between } else { none }
 }
 
 // Whether the curve from a to b gets too far from a straight line.
-// allow(deep-input): `halvings` starts at 4
+// allow(deep-input): `halvings` starts at `search_depth`
 fn Tracer.strays(self, straight: (Point, Point), a: Point, b: Point, halvings: Size) -> Bool {
   decreases halvings
 
   if halvings == 0 or @is_short(a, b) { return false }
 
   between = @halfway(a, b)
-  height(straight.0, straight.1, between) > @allowed
+  (start, end) = straight
+  height(start, end, between) > @allowed
     or @strays(straight, a, between, halvings - 1)
     or @strays(straight, between, b, halvings - 1)
 }
@@ -120,7 +133,7 @@ const favored_angle = 0.7390851
 // Returns the point of a sphere's edge whose direction is halfway between those of two others.
 fn halfway_around(a: Point, b: Point) -> Point {
   var turn = sweep(a, b)
-  if pi - turn.abs() < 1e-8 and turn * sweep(a, unit(favored_angle)) < 0.0 {
+  if pi - turn.abs() < rounding.half_turn_margin and turn * sweep(a, unit(favored_angle)) < 0.0 {
     turn -= tau.copysign(turn)
   }
 

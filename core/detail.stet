@@ -5,6 +5,7 @@
 
 import ./curves { Check, Tracer }
 import ./rim { Spacing }
+import ./rounding
 import ./shape { Geometry }
 import ./view { View, default_segments }
 
@@ -39,7 +40,7 @@ pub fn Detail.new(geometry: Geometry, view: View) -> Detail {
 
     // Without a drag, the far point is just a corner or a cell's middle. Now it can be anywhere.
     if geometry == :spherical {
-      detail.far_point_margin = 3e-5
+      detail.far_point_margin = rounding.far_point_margin
       detail.far_corner_segments = fineness
       detail.far_cell_rim = :following(default_rim_step * F64(default_segments) / F64(fineness))
     }

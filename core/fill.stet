@@ -3,6 +3,7 @@
 import ./grid { Grid }
 import ./mesh { Cell, Side }
 import ./placement { Placement }
+import ./rounding
 import ./space { Space }
 import ./view { View }
 
@@ -26,11 +27,7 @@ pub fn cells_within(edit grid: Grid, space: Space, view: View, radius: F64) -> L
 
   // An offset can be outside its center, and leave that cell out of reach.
   under_middle = center.walk_to_middle(edit grid, space)
-  fill.spread(edit grid, space, radius, Placement {
-    ..under_middle,
-    frame: space.inside_rim(under_middle.frame),
-  })
-
+  fill.spread(edit grid, space, radius, under_middle.reflected_into_disk(space))
   fill.found
 }
 
@@ -59,8 +56,7 @@ fn Fill.spread(edit self, edit grid: Grid, space: Space, radius: F64, start: Pla
     for edge in 0..grid.shape.sides {
       invariant are_distinct(@found) and every item in @found { @seen.has(item.cell) }
 
-      // An edge that just touches the circle counts, whichever way it's rounded.
-      if space.clearance(placed.frame, edge) > radius + 1e-12 { continue }
+      if space.clearance(placed.frame, edge) > radius + rounding.fill_margin { continue }
 
       // Most edges lead to a cell that's been found, so a frame is only worked out for a new one.
       neighbor = grid.cross(Side { cell: placed.cell, edge }).cell

@@ -9,13 +9,20 @@ import ./shape { Geometry }
 import ./space { Point, Space, length, zero }
 import ./view { View }
 
-// Whether a point can be clicked. One that isn't finite can't.
-fn is_on_board(point: Point) -> Bool { length(point) <= 0.995 }
+// The board ends just short of the rim, which is endlessly far away except on a sphere.
+const board_radius = 0.995
 
-// Whether a drag can start or end at a point. Drags add up, and a few from the very rim of the
-// plane would grow millions of cells.
+// How far out a drag reaches in the plane, measured with a zoom of 1. One drag then grows under
+// 12,000 cells. Drags add up, and a few from the board's very end would grow millions.
+const flat_drag_reach = 0.98
+
+// Whether a point can be clicked. One that isn't finite can't.
+fn is_on_board(point: Point) -> Bool { length(point) <= board_radius }
+
+// Whether a drag can start or end at a point.
 fn is_in_reach(geometry: Geometry, zoom: F64, point: Point) -> Bool {
-  is_on_board(point) and (geometry != :flat or lens.unzoomed_radius(length(point), zoom) <= 0.98)
+  is_on_board(point)
+    and (geometry != :flat or lens.unzoomed_radius(length(point), zoom) <= flat_drag_reach)
 }
 
 // The cell under a point is the one that would be under the middle, if that point slid there.

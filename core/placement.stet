@@ -5,7 +5,8 @@
 
 import ./grid { Grid }
 import ./mesh { Cell, Side }
-import ./space { Motion, Space }
+import ./rounding
+import ./space { Motion, Space, length }
 
 // A cell, and the motion that takes it from its own frame to where a view has it.
 pub data Placement { cell: Cell, frame: Motion }
@@ -25,11 +26,27 @@ pub fn Placement.walk_to_middle(self, edit grid: Grid, space: Space) -> Placemen
     // Each step gets nearer, so only rounding on an edge or at a corner can lead back to a cell.
     if not seen.add(next.cell) { break }
     placed = next
-
-    // Rounding can put the walk's goal on the rim, endlessly far away. It usually takes it off
-    // again in a few steps, but along a straight row of cells it may never do so.
-    if seen.size > 64 { placed.frame = space.clear_of_rim(placed.frame) }
+    if seen.size > rounding.cells_before_nudge { placed = placed.nudged_off_rim(space) }
   }
 
   placed
+}
+
+// Rounding can put a hyperbolic walk's goal right on the rim, endlessly far away, and along a
+// straight row of cells it may stay there. This moves it just inside, so that the walk can end.
+fn Placement.nudged_off_rim(self, space: Space) -> Placement {
+  from_rim = (length(@frame.offset()) - 1.0).abs()
+  if space.geometry != :hyperbolic or from_rim >= rounding.rim_margin { return self }
+  Placement { ..self, frame: @frame.with_offset_scaled(1.0 - 2.0 * rounding.rim_margin) }
+}
+
+// Rounding can also push that goal over the rim. The walk then ends, but with a frame that would
+// draw the whole picture reflected outside the disk. This reflects it back.
+//
+// Of the calls that walk, only a fill needs it, since only a fill draws with that frame. A click
+// uses just the cell, and a drag finds no usable offset in the frame, so it keeps its view.
+pub fn Placement.reflected_into_disk(self, space: Space) -> Placement {
+  radius = length(@frame.offset())
+  if space.geometry != :hyperbolic or radius <= 1.0 { return self }
+  Placement { ..self, frame: @frame.with_offset_scaled(1.0 / (radius * radius)) }
 }

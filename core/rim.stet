@@ -2,6 +2,7 @@
 // It's drawn as straight lines too, and they mustn't cut across those cells' edges.
 
 import math { tau }
+import ./rounding
 import ./space { Point, angle_of, conjugate, length, product, sweep, unit }
 
 // Whether a border goes clockwise around the middle of the disk, and so has its cell outside it.
@@ -63,7 +64,7 @@ fn arcs_beyond(border: [Point], step: F64) -> List<Point> {
     turn = sweep(from, to)
 
     // A line that runs straight out has one point beyond both its ends.
-    if turn < 1e-9 { continue }
+    if turn < rounding.least_turn { continue }
     extra = (turn / step).to_int() else panic("a border's points are finite")
     points.extend(arc(from, turn, 1 + extra))
   }

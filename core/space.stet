@@ -7,6 +7,7 @@
 // of its edge 0 is on the positive x axis.
 
 import math { pi, tau }
+import ./rounding
 import ./shape { Geometry, Shape }
 
 // y points up, and angles are counterclockwise from the positive x axis, in radians.
@@ -54,6 +55,11 @@ fn Motion.inverse(self) -> Motion { Motion { a: conjugate(@a), b: scaled(@b, -1.
 pub fn Motion.offset(self) -> Point { quotient(scaled(@b, -1.0), @a) }
 
 pub fn Motion.angle(self) -> F64 { (2.0 * angle_of(@a)).floor_mod(tau) }
+
+// Returns the motion that has the same angle, and an offset that's `factor` times as far out.
+pub fn Motion.with_offset_scaled(self, factor: F64) -> Motion {
+  Motion { ..self, b: scaled(@b, factor) }
+}
 
 table curvature(geometry: Geometry) -> F64 {
   :spherical  => 1.0
@@ -124,22 +130,6 @@ pub fn Space.across(self, frame: Motion, exit: Int, entrance: Int) -> Motion {
   Motion { a: scaled(a, shrink), b: scaled(b, shrink) }
 }
 
-// If a hyperbolic frame's offset is within rounding of the rim, this moves it just far enough in
-// that the next step can't round it back.
-pub fn Space.clear_of_rim(self, frame: Motion) -> Motion {
-  margin = 1e-14
-  if @geometry != :hyperbolic or (length(frame.offset()) - 1.0).abs() >= margin { return frame }
-  Motion { ..frame, b: scaled(frame.b, 1.0 - 2.0 * margin) }
-}
-
-// If rounding pushes a hyperbolic frame's offset over the rim, a walk toward it ends with the whole
-// picture reflected outside the disk. This reflects such a frame back.
-pub fn Space.inside_rim(self, frame: Motion) -> Motion {
-  radius = length(frame.offset())
-  if @geometry != :hyperbolic or radius <= 1.0 { return frame }
-  Motion { ..frame, b: scaled(frame.b, 1.0 / (radius * radius)) }
-}
-
 // In an edge's own frame, it runs up the y axis with its middle at 0, and its cell is on the left.
 fn Space.edge_frame(self, edge: Int) -> Motion {
   @compose(rotation(@direction(edge)), translation(real(@to_edge)))
@@ -198,9 +188,10 @@ pub fn Space.project(self, frame: Motion, point: Point) -> Point? {
   (numerator, denominator) = @apply(frame, point)
   if @geometry == :hyperbolic { return quotient(numerator, denominator) }
 
-  // Of the points that are drawn, one is opposite the center or else nowhere near it.
+  // This only catches the far point itself. A drag can also bring a point very near it, which the
+  // pen deals with by `rounding.far_point_margin`.
   (above, below) = (length(numerator), length(denominator))
-  if @geometry == :spherical and below < above * 1e-12 { return none }
+  if @geometry == :spherical and below < above * rounding.far_point_ratio { return none }
   if above == 0.0 { return zero }
 
   // On a sphere, this makes the distance from the center proportional to the true one.

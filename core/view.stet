@@ -3,6 +3,7 @@
 import math { tau }
 import ./mesh { Cell, origin }
 import ./placement { Placement }
+import ./rounding
 import ./space { Point, Space, length, rotation, zero }
 
 pub const default_segments = 8
@@ -15,8 +16,9 @@ pub data View {
   // Edges are curved, so each is drawn as this many straight lines. A dragged or zoomed view adds
   // more where it needs them.
   segments: Int = default_segments,
-  // The place in the center that's under the middle of the disk. A drag sets it, in stereographic
-  // coordinates with the center's middle at 0 and its edge 0 to the right.
+  // The place that's under the middle of the disk, in stereographic coordinates with the center's
+  // middle at 0 and its edge 0 to the right. A drag puts it inside the center, but one that's set
+  // by hand, or kept from another shape, can be outside.
   offset: Point = zero,
   // How many times as large the very middle of the picture looks. The rim stays where it is.
   zoom: F64 = 1.0,
@@ -38,8 +40,8 @@ internal fn View.placement(self, space: Space) -> Placement {
 internal fn View.moved_to(self, center: Placement) -> View? {
   claim never panics
 
-  // A view with no offset is drawn more plainly, and dragging back has to restore that too.
-  offset = if length(center.frame.offset()) < 1e-10 { zero } else { center.frame.offset() }
+  var offset = center.frame.offset()
+  if length(offset) < rounding.least_offset { offset = zero }
   rotation = center.frame.angle()
   if not (length(offset) < 1.0 and rotation.is_finite()) { return none }
   View { ..self, center: center.cell, rotation, offset }
