@@ -12,6 +12,8 @@ import ./view { View }
 
 // Returns the outlines of the cells in rings 0 to `radius` around the view's center.
 pub fn outlines(edit grid: Grid, view: View, radius: Size) -> List<Outline> {
+  claim grid.mesh.extends(old grid.mesh)
+
   pen = Pen(grid.shape, view)
   var drawn = List<Outline>(), inner_ring = Map<Cell, Placement>()
   for entrances in rings.around(edit grid, view.center, radius) {
@@ -44,6 +46,8 @@ pub fn outlines_within(edit grid: Grid, view: View, radius: F64) -> List<Outline
 }
 
 pub fn outline(edit grid: Grid, view: View, cell: Cell) -> Outline {
+  claim grid.mesh.extends(old grid.mesh)
+
   pen = Pen(grid.shape, view)
 
   // Rounding errors would be magnified along a route that went further out and then came back.

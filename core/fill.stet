@@ -40,6 +40,7 @@ type Fill { found: List<Placement>, seen: Set<Cell> }
 fn Fill.spread(edit self, edit grid: Grid, space: Space, radius: F64, start: Placement) {
   spec first = if (old @found).is_empty() { start.cell } else { (old @found)[0].cell }
 
+  claim grid.mesh.extends(old grid.mesh)
   claim if (old @seen).has(start.cell) {
     identical(@found, old @found)
   } else {

@@ -13,12 +13,17 @@ pub data Placement { cell: Cell, frame: Motion }
 
 // Returns the neighbor that's across an edge, and grows it if it's missing.
 pub fn Placement.across(self, edit grid: Grid, space: Space, edge: Int) -> Placement {
+  claim grid.mesh.extends(old grid.mesh) and result.cell.number < grid.mesh.size
+
   entered = grid.cross(Side { cell: @cell, edge })
   Placement { cell: entered.cell, frame: space.across(@frame, edge, entered.edge) }
 }
 
 // Walks to the cell that's under the middle of the disk.
 pub fn Placement.walk_to_middle(self, edit grid: Grid, space: Space) -> Placement {
+  claim grid.mesh.extends(old grid.mesh)
+  claim result.cell == @cell or result.cell.number < grid.mesh.size
+
   var placed = self, seen = Set.of([@cell])
   while space.exit_toward_middle(placed.frame) is some(edge) {
     next = placed.across(edit grid, space, edge)
