@@ -1,7 +1,11 @@
 # Notes
 
 ## Open questions
-None.
+**Should `outline` be mended for an offset that's within about 1e-14 of 1?** It can then draw a cell
+that's far from the center outside the disk, against rule 7, or overflow the stack. To see the crash,
+take 3, 100 with an offset of (-0.9999999999999996, 0), and ask for the outline of the cell under
+(0, 0). A fill avoids this by `reflected_into_disk`. Doing the same in `outline` would change points
+that it returns today, so it's been left for the owner to decide.
 
 ## Rules that always hold
 1. If I cross an edge and cross back, I'm in the cell that I left, and a cell's neighbors never change.
@@ -38,10 +42,11 @@ These are the ones that neither SPEC.md nor README.md gives.
   inside out, under the far cell. With up to three, a `middle` can lie outside its border.
 - Only a dragged or zoomed view gives an edge more points than its segments call for. A zoom keeps
   the points that an edge has, and adds one only where a line would stray from the true edge by more
-  than 0.019, or less with more segments.
+  than 0.019, or less with more segments. With under 8 segments, a zoom adds none, and a drag adds
+  them only on the far half of a sphere.
 - On a sphere, the cell that holds the far point has two borders, its edges and the rim. If the far
   point is its middle, its `middle` is (1, 0). If it's a corner, each cell there borders part of the
-  rim.
+  rim. An edge that passes through or near it runs along the rim, however few the segments.
 - Where a zoom would push a far cell's edges across the lines of its rim, the rim gets more points.
 
 ### Clicks, drags, fills and zooms
@@ -50,4 +55,5 @@ These are the ones that neither SPEC.md nor README.md gives.
 - A view that's dragged to within 1e-10 of its center's middle counts as not dragged.
 - A view's rotation turns it about the middle of the disk, even after a drag.
 - A cell that just touches a fill's circle, to within rounding, is in the fill.
-- Setting a zoom back to what it was restores the picture.
+- A zoom of z draws the place from radius r in the same direction at (2/π) · arctan(z · tan(πr/2)).
+  An outline's points and its middle move with their places, and setting the zoom back restores them.

@@ -1,70 +1,55 @@
 # tilings
 
-A Stet package that grows regular tilings of the sphere, the plane and the hyperbolic plane. You say
-how many sides a cell has and how many cells meet at a corner, and attach any data to the cells. It
-gives you neighbors, rings, shortest routes, and outlines on a disk around any cell, which a player can
-drag, zoom and click on. Cells are glued by counting around corners, so they keep their exact
-identity however far you go.
+This Stet package makes boards for games and diagrams that need more room than a flat grid has. You
+say how many sides a cell has and how many cells meet at a corner, so "7, 3" means heptagons that
+meet in threes. That decides whether the board is a sphere, the plane or the hyperbolic plane. Cells
+are grown as you reach them, and keep their exact identity however far you go.
 
 Add it to your project with `stet add DIR local/tilings`, where DIR is this folder.
 
+## Making a board and drawing a route
+
 ```stet
-import local/tilings { Side, Tiling, View, origin }
+import local/tilings { Tiling, View, origin }
 
 fn main() {
   var board = Tiling<Text>(7, 3)  // Seven-sided cells, three at each corner.
-  board.set(origin, "home")
 
-  // Walk 100 steps, leaving each cell three edges on from where we came in.
-  var side = Side { cell: origin, edge: 0 }
-  for _ in 0..100 { side = board.cross(board.turned(side, 3)) }
+  // Leave the origin by its edge 0, and the next cell by its edge 3.
+  cave = board.neighbor(board.neighbor(origin, 0), 3)
+  board.set(cave, "gold")
 
-  way_back = board.route(side.cell, origin)
-  Console.print("{board.geometry()}: {way_back.edges.size} steps to {board.get(origin) else "?"}")
-  Console.print("{board.ring(side.cell, 2).size} cells are two steps away")
+  route = board.route(origin, cave)
+  Console.print("The board is {board.geometry()}, and the gold is {route.edges.size} steps away.")
 
-  for outline in board.outlines(View { center: side.cell }, 1) {
-    Console.print("draw {outline.cell} at {outline.middle.x.to_fixed(2)}, {outline.middle.y.to_fixed(2)}")
+  for cell in route.cells {
+    outline = board.outline(View {}, cell)
+    place = "({outline.middle.x.to_fixed(2)}, {outline.middle.y.to_fixed(2)})"
+    content = board.get(cell) else "floor"
+    Console.print("Draw {content} at {place}, inside {outline.borders[0].size} points.")
   }
 }
 ```
 
-demo/main.stet draws a walk and the way home. Build it with `stet build demo/main.stet -o tmp/demo`,
-and run `tmp/demo 7 3 > tmp/heptagons.svg`. Try `5 4`, `6 3` and `3 5` too.
+It prints:
 
-## Dragging and clicking
-The pointer uses the same coordinates as outlines, on the unit disk with y up.
-
-```stet
-import local/tilings { Point, Tiling, View }
-
-fn main() {
-  var board = Tiling<Text>(7, 3), view = View {}
-
-  // The player drags. As the pointer moves, pass where it was and where it is now.
-  view = board.dragged(view, Point { x: 0.5, y: 0.2 }, Point { x: -0.3, y: 0.4 })
-
-  // The player clicks.
-  if board.cell_under(view, Point { x: -0.3, y: 0.4 }) is some(cell) { board.set(cell, "flag") }
-
-  // Redraw every cell that comes within 0.9 of the middle.
-  for outline in board.outlines_within(view, 0.9) {
-    Console.print("fill {outline.borders[0].size} points as {board.get(outline.cell) else "empty"}")
-  }
-}
+```text
+The board is hyperbolic, and the gold is 2 steps away.
+Draw floor at (0.00, 0.00), inside 56 points.
+Draw floor at (0.50, 0.00), inside 56 points.
+Draw gold at (0.78, -0.11), inside 56 points.
 ```
 
-A point that's more than 0.995 from the middle, or isn't finite, is off the board. A click there
-gives none, and a drag from or to there returns the same view. In curved space, dragging around a
-loop turns the picture.
+Every point is on the unit disk, with y up. An outline has the cell's `middle`, its `edges`, and the
+`borders` to fill. The hyperbolic plane is drawn as the Poincaré disk, the sphere with its far point
+spread around the rim, and the plane as if through a fisheye lens.
 
-In the plane, a drag has a shorter reach. If either point shows a place that a zoom of 1 would draw
-more than 0.98 from the middle, it returns the same view and grows nothing. That's about 0.92 with a
-zoom of 0.25, and 0.96 with 0.5. From a zoom of about 4, the 0.995 comes first.
+demo/main.stet turns outlines into an SVG picture of a walk and the way home. Build it with
+`stet build demo/main.stet -o tmp/demo`, and run `tmp/demo 7 3 > tmp/heptagons.svg` to draw 617
+cells. Try `5 4`, `6 3` and `3 5` too.
 
-## Zooming
-A view's `zoom` is 1 unless you say. You can change it on any view, and the same place stays under
-the middle of the disk. Drags and pans keep it.
+## Clicking, dragging and zooming
+The pointer uses the same coordinates as outlines do.
 
 ```stet
 import local/tilings { Point, Tiling, View }
@@ -72,21 +57,41 @@ import local/tilings { Point, Tiling, View }
 fn main() {
   var board = Tiling(7, 3), view = View {}
 
-  // The player turns the wheel. A zoom that isn't from 0.25 to 10 panics, so stop at the limits.
-  view = View { ..view, zoom: (view.zoom * 2.0).clamp(0.25, 10.0) }
+  // As the player drags, pass where the pointer was and where it is now.
+  view = board.dragged(view, Point { x: 0.5, y: 0.2 }, Point { x: -0.3, y: 0.4 })
+  Console.print("The center is now {board.address(view.center)}.")
 
-  // The origin now reaches out to 0.46, and 43 cells fill what took 85.
-  if board.cell_under(view, Point { x: 0.46, y: 0.0 }) is some(cell) {
-    Console.print("clicked {board.address(cell)}")
+  if board.cell_under(view, Point { x: -0.3, y: 0.4 }) is some(cell) {
+    Console.print("The player clicked {board.address(cell)}.")
   }
 
-  Console.print("draw {board.outlines_within(view, 0.9).size} cells")
+  // A fill returns the outline of every cell that comes within a radius of the middle.
+  Console.print("Draw {board.outlines_within(view, 0.9).size} cells.")
+
+  // A zoom that isn't from 0.25 to 10 panics, so stop at those limits.
+  view = View { ..view, zoom: (view.zoom * 2.0).clamp(0.25, 10.0) }
+  Console.print("Zoomed in, draw {board.outlines_within(view, 0.9).size} cells.")
 }
 ```
 
-A zoom of z works like a lens. What was drawn at radius r is drawn in the same direction at
-(2/π) · arctan(z · tan(πr/2)), so the very middle looks z times as large and the rim stays where it
-is. The pointer, a fill's radius and the board's limit of 0.995 are measured in the zoomed picture.
+It prints:
+
+```text
+The center is now [0, 4].
+The player clicked [0].
+Draw 91 cells.
+Zoomed in, draw 43 cells.
+```
+
+A `View` has five fields. To save one, save its center's address and the other four.
+- `center` is the cell that the picture is drawn around. It starts as `origin`.
+- `rotation` turns the picture, in radians. In curved space, dragging around a loop turns it too.
+- `segments` is how many straight lines each curved edge is drawn with. It starts as 8. A dragged or
+  zoomed view adds points where it needs them, so don't count on `segments + 1`.
+- `offset` is the place that's under the middle of the disk, measured from the center. A drag sets
+  it. If you set it yourself, or keep a view when you change shape, it can be outside the center.
+- `zoom` is how many times as large the very middle looks. It starts as 1. It works like a lens, so
+  the rim stays where it is, and the same place stays under the middle.
 
 ## Calls
 A `Side` is a cell and one of its edges, which are numbered counterclockwise from 0. Reaching a cell
@@ -96,107 +101,71 @@ may grow it, so most calls need a tiling that you can edit.
 |-|-|
 | `Tiling<T>(sides, meeting)` | Starts with one cell, `origin`. It fails if either number is under 3. Leave out `<T>` if there's no data. |
 | `geometry()`, `shape()`, `size()` | Return `:spherical`, `:flat` or `:hyperbolic`, the two numbers, and how many cells have been grown. |
+| `has(cell)` | Says whether this tiling has grown a cell with that cell's number. |
 | `get(cell)`, `set(cell, value)`, `remove(cell)`, `occupied()` | Read, change and list what's attached to cells. |
 | `neighbor(cell, edge)`, `neighbors(cell)` | Return the cell across one edge, or across each. |
 | `cross(side)`, `turned(side, edges)` | Walk with a heading. `cross` returns the side that you came in by. |
 | `ring(center, distance)`, `rings(center, radius)` | Return the cells at one distance, or at each, counterclockwise. |
 | `distance(from, to)`, `route(from, to)` | Return the fewest steps, or a shortest route's cells and edges. |
-| `address(cell)`, `cell_at(address)` | Turn a cell into a list of edges that you can save, and back. |
-| `outlines(view, radius)`, `outline(view, cell)` | Return points on the unit disk, with y up: each cell's `middle`, its `edges`, and the `borders` to fill. |
-| `outlines_within(view, radius)` | Returns the outlines of the cells that come within a radius of the middle, with the center first. It fails with `InvalidRadius` unless that's at least 0 and under 1. |
-| `panned(view, edge)` | Slides a neighbor of the center to the middle of the disk, without spinning the picture. |
+| `address(cell)`, `cell_at(address)` | Turn a cell into a list of edges that you can save, and back. Addresses and edge numbers don't change between versions. |
+| `outline(view, cell)`, `outlines(view, radius)` | Draw one cell, or that many rings around the center. |
+| `outlines_within(view, radius)` | Draws the center, even if it's out of reach, and then each other cell that comes within a radius of the middle. It fails with `InvalidRadius` unless that's at least 0 and under 1. |
+| `cell_under(view, point)` | Returns the cell at a point, going by its true, curved edges. |
 | `dragged(view, from, to)` | Slides the place at one point to another, along the shortest line and without spinning. The new center is the cell under the middle of the disk. |
-| `cell_under(view, point)` | Returns the cell that's drawn at a point, going by its true, curved edges. |
+| `panned(view, edge)` | Slides the middle of one of the center's neighbors to the middle of the disk, without spinning. |
 
-A `Cell` belongs to the tiling that it came from. Another tiling, even a copy made before the cell
-was grown, can take it for a different cell without any warning, so use its address there.
+## Costs and limits
+**A cell belongs to its own tiling.** Another tiling, even a copy made before the cell was grown, can
+take it for a different cell without any warning, so use its address there.
 
-A `View` has a `center`, a `rotation` in radians, and the number of `segments` that each curved edge
-is drawn with. That's 8 unless you say, and under 4 a thin cell can come out badly. The hyperbolic
-plane is drawn as the Poincaré disk, the sphere with its far point spread around the rim, and the
-plane as if through a fisheye lens.
+**Misuse panics.** A tiling has to have the cells and edges that you pass. A view needs a finite
+rotation, at least one segment, an offset whose length is under 1, and a zoom from 0.25 to 10.
 
-A drag also sets the view's `offset`, which is the place in the center that's under the middle of
-the disk. Save it with the rest of the view. If you set it yourself, or keep a view when you change
-shape, it can be outside the center. A fill then still gives the center first, even if that's out of
-reach, and then just the other cells that come within its radius.
+**The board ends 0.995 from the middle.** Beyond that, or at a point that isn't finite, a click gives
+none and a drag returns the same view. In the plane, a drag also returns the same view if either
+point shows a place that a zoom of 1 would draw beyond 0.98. That's about 0.96 with a zoom of 0.5,
+and 0.92 with 0.25. The pointer, a fill's radius and the 0.995 are measured in the zoomed picture.
 
-In a dragged view, an edge gets more points where it needs them, so don't count on `segments + 1`.
-With under 8 segments, that only happens on the far half of a sphere. An edge that passes through or
-near the far point runs along the rim, and two that run side by side there can overlap by a sliver.
+**Few segments draw badly.** With under 4, a thin cell can be misshapen. Near the rim of a sphere or
+a zoomed-in view, cells can overlap by a sliver, or by more with under 8 segments.
 
-A zoom moves each point of an outline with its place. With 8 segments or more, it also adds points
-where a line would stray from its edge, so that clicks still agree with the picture. Zooming in makes
-the cells near the rim thin, and there too they can overlap by a sliver, or by more with under 8.
+**Cells are never freed.** Each takes 32 bytes and 8 more for each side, and a million take about a
+third of a second to grow. An outline takes over a kilobyte. Only memory limits the sizes.
 
-## Cost
-Each cell takes 32 bytes and 8 more for each side, and is never freed. Only memory limits the sizes
-that you can ask for. A million cells take about a third of a second to grow.
+**In the hyperbolic plane, distance is cheap and area is costly.** Walks and routes of a million
+steps are fine, and clicks, drags and fills are as quick and precise far out as at the origin. But
+ring 13 of the heptagons has 849,751 cells. A fill has about ten times the cells for each 9 in its
+radius, such as 85 heptagons at 0.9 and 1,079 at 0.99, and about doubles when the zoom is halved.
 
-A step also grows the cells on the shortest routes back to the origin. In a hyperbolic tiling those
-are few, so walks and routes of a million steps are fine, but rings grow exponentially: ring 13 of
-the heptagons has 849,751 cells. In the plane, a cell that's n steps from the origin can need about
-n²/4 others, so limit the length of an address that someone sends you. A route or a distance of n
-steps there can need at least as many cells for a moment.
+**In the plane, distance is costly.** A cell that's n steps from the origin can need about n²/4
+others, so limit the length of an address that someone sends you. A route or a distance of n steps
+can need as many for a moment, though between nearby cells it's quick anywhere. One drag grows under
+12,000 cells in a new tiling, but drags add up: twelve of the longest in one direction grow 1.6
+million, and 47 grow 25 million, or 1.6 GB.
 
-Between nearby cells, a route, a distance or an outline stays quick however far they are from the
-origin. In a hyperbolic tiling, so do clicks, drags and fills: 100,000 drags among heptagons take a
-tenth of a second. A fill there has about ten times the cells for each 9 that you add to its radius,
-such as 85 heptagons at 0.9 and 1,079 at 0.99. Getting past a corner grows the cells around it, so
-with millions at a corner, a click or a drag near one is slow, and with billions it can fill memory.
-The same goes for a fill whose offset is near or beyond one.
+**The plane is also costly near the rim,** and four times as costly whenever the zoom is halved. So
+fill it to about 0.95, or to 0.9 with a zoom of 0.5, and 0.8 with 0.25. These are the most cells that
+one call needs in a new tiling of squares. Triangles and hexagons are similar.
 
-**The plane is costly near the rim,** where the lens squeezes hundreds of cells into the last
-hundredth of the radius. These are the most cells that one call needs in a new tiling of squares,
-with a zoom of 1. Triangles and hexagons are similar.
+| Radius | A click | A fill | A click, zoomed to 0.25 | A fill, zoomed to 0.25 |
+|-|-|-|-|-|
+| 0.9 | 144 | 753, in 2 ms | 1,900 | 11,000, in 50 ms |
+| 0.99 | 11,000 | 71,000, in 0.2 s | 180,000 | 1.1 million, in 3 s |
+| 0.995 | 45,000, in 10 ms | 284,000, in 1 s | 720,000, in 0.1 s | 4.5 million, in 16 s and 6.5 GB |
 
-| Radius | A click there | A drag from there to the opposite side | A fill |
-|-|-|-|-|
-| 0.9 | 144 | 484 | 753, in 2 ms |
-| 0.99 | 11,000 | Out of reach | 71,000, in 0.2 s |
-| 0.995 | 45,000, in 10 ms | Out of reach | 284,000, in 1 s |
+**To undo drags, keep your earlier views.** Dragging straight back undoes one drag, but the
+hyperbolic plane magnifies the rounding in a long run of them. In 7, 3, thirty drags out and thirty
+back can end 48 steps from the origin. Rounding never affects which cell is which.
 
-Each outline takes over a kilobyte, and a fill of 0.999 would have 7 million. So fill the plane to
-about 0.95.
+**For exact drags, keep to 1,000 sides and 1,000 at a corner.** Beyond those, a drag can leave a
+neighbor under the pointer, in place of the cell that it took hold of. If rounding leaves it no place
+to go, it returns the same view, though it may have grown cells. With millions at a corner, a click,
+a drag or a fill that has to get past one is slow, and with billions it can fill memory.
 
-**Zooming out multiplies those costs.** Each halving of the zoom reaches twice as far across the
-plane, and needs four times the cells. So a zoom of 0.25 needs sixteen times as many:
-
-| Radius | A click there | A drag from there to the opposite side | A fill |
-|-|-|-|-|
-| 0.9 | 1,900 | 7,300 | 11,000, in 50 ms |
-| 0.99 | 180,000 | Out of reach | 1.1 million, in 3 s |
-| 0.995 | 720,000, in 0.1 s | Out of reach | 4.5 million, in 16 s and 6.5 GB |
-
-To keep a fill as cheap as one of 0.95, fill to 0.9 with a zoom of 0.5, and to 0.8 with 0.25. A
-hyperbolic fill only about doubles at each halving.
-
-**Drags in the plane add up.** At any zoom, the longest drag that's in reach grows under 12,000 cells
-in a new tiling. But a center that's n steps out can need its n²/4 cells, so twice as many drags in
-one direction cost four times as much. Along a diagonal of the squares, three of the longest grow
-100,000 cells, twelve grow 1.6 million, and 47 grow 25 million, or 1.6 GB. Twenty swipes from the
-middle off the disk grow 1.1 million, or 70 MB.
-
-## Rounding
-Rounding never affects which cell is which, but it can affect where a view is.
-
-**To undo drags, keep your earlier views.** Dragging straight back restores the picture after one
-drag, but a long run of drags can't be retraced, because the hyperbolic plane magnifies any rounding.
-In 7, 3, ten drags from (0.5, 0.2) to (-0.3, 0.4) and ten back come home to within a millionth.
-Thirty and thirty back end 48 steps from the origin.
-
-**Drags lose precision in huge shapes.** Keep to 1,000 sides and 1,000 at a corner if that matters.
-Beyond those, a drag can leave a neighbor under the pointer, in place of the cell that it took hold
-of. In 10000, 10000, a drag from (-0.31, -0.93) to (0.31, 0.93) and then one from (0.95, 0.25) to
-(-0.95, -0.25) does so. It's also been seen, rarely, in 3000, 3000 and in 3, 1000000, but never in
-over a million drags in 1000, 1000.
-
-**A drag may go nowhere.** It always returns a view that you can go on using. If rounding leaves it
-no usable place to go, that's the same view, though cells may have been grown on the way. This can
-happen in huge shapes, such as 30000, 30000.
-
-An offset that's very near 1 has the same effects in any hyperbolic shape. Within about 1e-12 of it,
-clicks, fills and other outlines can also disagree about where the view is.
+**Keep an offset away from 1.** Very near it, drags lose precision in any hyperbolic shape. Within
+about 1e-12, clicks, fills and outlines can disagree about where the view is. Within about 1e-14, a
+cell that's far from the center can be drawn outside the disk, or crash the call that draws it,
+unless that call is a fill.
 
 ## What's proved
 For every shape:
@@ -236,40 +205,29 @@ no call panics or runs forever on valid input is only tested. The laws about sev
 proved.stet.
 
 ## What's checked at run time
-These panic if they fail:
-- Each corner has exactly the requested number of cells when it's finished. That's checked at every
-  gluing, and it's proved that no finished corner escapes the check.
-- A sphere never has more than its 4, 6, 8, 12 or 20 cells. That's checked at every new cell, and
-  it's proved that none escapes the check.
+These are checked on every call, which panics if one fails:
+- Each corner has exactly the requested number of cells when it's finished, and a sphere never has
+  more than its 4, 6, 8, 12 or 20 cells. It's proved that no corner or cell escapes those checks.
 - No edge is glued twice, which the proofs about crossing back and about corners rely on.
 - A route ends where you asked.
-- A view's rotation is finite, it has at least one segment, its offset is under 1, and its zoom is
-  from 0.25 to 10.
-- The tiling has the cells and edges that you pass. It can't tell which tiling a cell came from.
 
 ## What's only tested
-- Two different places are never one cell, and any two routes to one place end in one cell, where
-  the proof only goes around a single corner. Both are compared with an exact model made of rotation
-  matrices, for all shapes up to 12 sides and 12 at a corner, and on scattered and long walks for
-  the smaller ones.
-- The five spheres close up. Every step is tried from every set of gluings that growth can reach.
+- Two different places are never one cell, and any two routes to one place end in one cell. Both are
+  compared with an exact model, for all shapes up to 12 sides and 12 at a corner.
+- The five spheres close up, in every order of growth.
 - Rings hold just the cells at their distance and go counterclockwise, routes are shortest, and a
   cell's address leads to it.
-- Addresses, the order of a ring and the choice among shortest routes don't depend on what's been
-  grown.
-- Edge numbers and addresses stay as users saved them. Every edge of the spheres is pinned, and
-  hundreds of cells in each of 22 other shapes.
-- Outlines lie on the disk and meet along their edges, to within rounding. Their borders follow
-  those edges, and a pan doesn't spin the picture. A sphere's borders cover the disk, apart from
-  where the straight segments cut off its rim.
+- Addresses, the order of a ring or a fill, and the choice among shortest routes don't depend on
+  what's been grown. Edge numbers and addresses stay as users saved them.
+- Outlines lie on the disk and meet along their edges, to within rounding, at any zoom and after
+  100,000 drags. Their borders follow those edges, and a sphere's cover the disk.
 - A click gives the cell whose middle is nearest. With the default segments, a point that's more
   than 0.02 from the rim and from every true edge is inside that cell's borders and no other's.
-- A drag that's in reach carries its place along the shortest line without spinning, dragging back
-  undoes it, and the new center is under the middle of the disk. Outlines still meet after 100,000
-  drags, and with a sphere's far point on or near an edge or a corner.
-- A drag returns a view that can be clicked and drawn, and a fill leaves no hole, even if the offset
-  is within rounding of 1.
-- After its center, a fill has just the cells that come within its radius, in an order that doesn't
-  depend on what's been grown. The offset can be inside the center or not.
-- A zoom moves outlines, clicks and fills as its formula says. At any zoom, outlines still meet,
-  clicks still agree with the borders, and a drag leaves its place under the pointer.
+- Drags, pans and zooms move the picture as this page says, and a drag always returns a view that
+  can be clicked and filled.
+- After its center, a fill has just the cells that come within its radius, whatever the offset.
+
+## Finding your way in the source
+tilings.stet has the calls, and each file in core/ begins by saying what its job is. Each file in
+tests/ is named for its subject, and tests/helpers/ has what they share. test/scale.stet tries the
+largest sizes.
