@@ -163,9 +163,8 @@ to go, it returns the same view, though it may have grown cells. With millions a
 a drag or a fill that has to get past one is slow, and with billions it can fill memory.
 
 **Keep an offset away from 1.** Very near it, drags lose precision in any hyperbolic shape. Within
-about 1e-12, clicks, fills and outlines can disagree about where the view is. Within about 1e-14, a
-cell that's far from the center can be drawn outside the disk, or crash the call that draws it,
-unless that call is a fill.
+about 1e-12, clicks, fills and outlines can disagree about where the view is. Nearer still, `outline`
+can draw a cell that's far from the center outside the disk, or crash.
 
 ## What's proved
 For every shape:
